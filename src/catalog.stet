@@ -1,0 +1,67 @@
+// The items that a dashboard holds, as the operator describes them.
+import json { Json }
+
+pub type Name = Text where is_name(it), "must be letters, digits and underscores"
+pub type Capacity = Int where 1 <= it <= 0xffff_ffff
+
+pub data Item is Json {
+  name: Name,
+  size: Capacity,   // the most bytes that its value may take, as JSON
+  importance: u32,  // higher goes first
+  essential: Bool = false,
+  counter: Bool = false,  // its value is a whole number that never falls
+  related: List<Name> = [],
+}
+
+pub type Problem = repeated(Text) | unknown_relation(Text) | odometer_may_fall
+
+Problem is Shown {
+  fn text(self) -> LogLine {
+    match self {
+      :repeated(name) => "two items are named {name}"
+      :unknown_relation(name) => "{name} is listed as related, but isn't an item"
+      :odometer_may_fall => "the odometer has to be a counter"
+    }
+  }
+}
+
+fn is_name(text: Str) -> Bool {
+  not text.is_empty() and text.bytes.all(byte => byte.is_letter() or byte.is_digit() or byte == '_')
+}
+
+pub fn parse(source: [u8]) -> List<Item> {
+  items = json.decode_strict<List<Item>>(source)
+  var names = Set<Text>()
+  for item in items {
+    if names.has(item.name) { fail Problem.repeated(item.name) }
+    if item.name == "odometer" and not item.counter { fail Problem.odometer_may_fall }
+    names.add(item.name)
+  }
+
+  for item in items {
+    for name in item.related {
+      if not names.has(name) { fail Problem.unknown_relation(name) }
+    }
+  }
+
+  items
+}
+
+// Returns each item's group, which is the position of the group's first item. Relations go both
+// ways and through other items, since "the same moment" does.
+pub fn groups(items: [Item]) -> List<Size> {
+  claim result.size == items.size
+
+  var leaders: List<Size> = List.filled_by(items.size, at => Size(at))
+  for at, item in items {
+    for name in item.related {
+      other = items.find_where(each => each.name == name) else panic("parse checks relations")
+      (kept, merged) = (min(leaders[at], leaders[other]), max(leaders[at], leaders[other]))
+      for edit leader in leaders {
+        if leader == merged { leader = kept }
+      }
+    }
+  }
+
+  leaders
+}
