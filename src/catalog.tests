@@ -1,8 +1,7 @@
 import json
+import ./fixtures { example_items }
 
-const example: [u8] = embed "../example/items.json"
-
-expect groups(parse(example)) == [0, 0, 0, 3, 4, 4, 6, 7]
+expect groups(parse(example_items)) == [0, 0, 0, 3, 4, 4, 6, 7]
 
 test "a mistake in the list of items is refused" {
   expect parse(

@@ -1,0 +1,138 @@
+// The items' values in memory: what's known to be saved, and what has changed since.
+import json
+import ./catalog { Item }
+
+// A value is JSON text, or is empty if the item has never been set.
+pub data Cell { item: Item, group: Size, saved: Text, unsaved: Text? = none }
+
+pub data Change { position: Size, value: Text }
+
+pub type Dashboard { pub readonly cells: List<Cell> }
+  claim every cell in @cells { is_sound(cell) }
+
+// What's waiting to be saved differs from what's saved, and wouldn't lower a counter.
+spec fn is_sound(cell: Cell) -> Bool {
+  if cell.unsaved is some(value) { is_progress(cell, value) } else { true }
+}
+
+spec fn is_progress(cell: Cell, value: Str) -> Bool {
+  value != cell.saved and (not cell.item.counter or reading(cell.saved) <= reading(value))
+}
+
+pub type Refusal =
+  | not_an_object
+  | unknown(Text)
+  | too_large(Text)
+  | not_a_count(Text)
+  | would_fall(Text)
+
+Refusal is Shown {
+  fn text(self) -> LogLine {
+    match self {
+      :not_an_object => "expected a JSON object that names no item twice"
+      :unknown(name) => "there's no item named {name}"
+      :too_large(name) => "the value is larger than the size of {name}"
+      :not_a_count(name) => "{name} takes a whole number from 0 up"
+      :would_fall(name) => "{name} can't go down"
+    }
+  }
+}
+
+// A counter that has never been set stands at 0.
+fn reading(value: Str) -> u64 { value.to_u64() else 0 }
+
+pub fn Cell.is_changed(self) -> Bool { @unsaved is not none }
+
+pub fn Cell.live(self) -> Str {
+  if @unsaved is some(value) { value } else { @saved }
+}
+
+fn Cell.refusal(self, value: Str) -> Refusal? {
+  if value.size > @item.size { return :too_large(@item.name) }
+  if not @item.counter { return none }
+  if value.to_u64() is none { return :not_a_count(@item.name) }
+  if reading(value) < reading(@live()) { :would_fall(@item.name) } else { none }
+}
+
+pub fn Dashboard.new(items: [Item], saved: [Text]) -> Dashboard {
+  require saved.size == items.size
+
+  groups = catalog.groups(items)
+  cells =
+    List.filled_by(items.size, at => Cell { item: items[at], group: groups[at], saved: saved[at] })
+  Dashboard { cells }
+}
+
+// Takes a line such as {"odometer": 1201, "trip": 34}, whose changes all happen at one moment.
+pub fn Dashboard.apply_line(edit self, line: [u8]) { @apply(@parse(line)) }
+
+// Returns a value for each item, which is none if the line doesn't name it.
+fn Dashboard.parse(self, line: [u8]) -> List<Text?> {
+  document = json.parse(line) catch _ { fail Refusal.not_an_object }
+  members = document.root().as_object() else fail Refusal.not_an_object
+  var values: List<Text?> = List.filled(@cells.size, none)
+  for member in members {
+    name = member.name
+    at = @cells.find_where(cell => cell.item.name == name) else fail Refusal.unknown(name)
+    values[at] = member.value.json()
+  }
+
+  values
+}
+
+fn Dashboard.apply(edit self, values: [Text?]) {
+  require values.size == @cells.size
+  claim if fails { identical(self, old self) }
+  claim @cells.size == values.size
+  claim every at, cell in @cells { cell.saved == (old @cells)[at].saved }
+
+  for at, cell in @cells {
+    if values[at] is some(value) and cell.refusal(value) is some(refusal) { fail refusal }
+  }
+
+  for at, edit cell in @cells {
+    if values[at] is some(value) {
+      cell.unsaved = if value == cell.saved { none } else { value }
+    }
+  }
+}
+
+// Says for each item whether it has changed since it was saved.
+pub fn Dashboard.changed(self) -> List<Bool> { @cells.map(cell => cell.is_changed()) }
+
+// Returns what has to be written to bring a group up to this moment.
+pub fn Dashboard.changes_in(self, group: Size) -> List<Change> {
+  // Nothing unchanged is written, and nor is a counter that's below its saved value.
+  claim every change in result {
+    change.position < @cells.size and is_progress(@cells[change.position], change.value)
+  }
+
+  // No related item is left behind.
+  claim every at, cell in @cells {
+    if cell.group == group and cell.unsaved is some(value) {
+      any change in result { change.position == at and change.value == value }
+    }
+  }
+
+  var changes = List<Change>()
+  for position, cell in @cells {
+    if cell.group == group and cell.unsaved is some(value) {
+      changes.push(Change { position, value })
+    }
+  }
+
+  changes
+}
+
+// Records that `changes_in(group)` is on the disk. No line may be applied between the two calls.
+pub fn Dashboard.confirm(edit self, group: Size) {
+  claim @cells.size == (old @cells).size
+  claim every at, cell in @cells { cell.live() == (old @cells)[at].live() }
+  claim every cell in @cells {
+    if cell.group == group { not cell.is_changed() }
+  }
+
+  for edit cell in @cells {
+    if cell.group == group and cell.unsaved.take() is some(value) { cell.saved = value }
+  }
+}
