@@ -2,7 +2,7 @@
 import json { Json }
 
 pub type Name = Text where is_name(it), "must be letters, digits and underscores"
-pub type Capacity = Int where 1 <= it <= 0xffff_ffff
+pub type Capacity = Int where 1 <= it <= 1_000_000_000  // The JSON parser stops at 1 GiB.
 
 pub data Item is Json {
   name: Name,

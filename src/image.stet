@@ -1,0 +1,161 @@
+// The bytes of the state file. Its size is fixed, and each part starts a new block:
+//
+//     header | index | index | first item | first item | second item | second item | ...
+//
+// Each pair has a side that's in use and a spare one. A save writes the changed values and a new
+// index to spare sides only. An index counts only if it and all the values that it names match
+// their checksums, so one sync is enough, in whatever order the disk does the writes.
+import bytes { Bytes }
+import crc
+import ./catalog { Item }
+import ./dashboard { Change }
+
+const block_bytes = 4096
+const frame_head_bytes = 12  // a checksum and a length
+const max_entry_bytes = 64
+
+pub type Side = Int where 0 <= it <= 1
+
+data Header { items: List<Item> }
+Header is Bytes { is_saved = true }
+
+pub data Entry {
+  side: Side,
+  length: Size,
+  checksum: u64,
+  saved_at: Moment?,
+  is_older: Bool,  // the item has had a later value than this one
+}
+
+pub data Index { sequence: Size, entries: List<Entry> }
+Index is Bytes { is_saved = true }
+
+// All that a state file holds.
+pub data Contents { items: List<Item>, entries: List<Entry>, values: List<Text> }
+  where items.size == entries.size == values.size
+
+pub data Restored { contents: Contents, has_broken_write: Bool }
+
+pub data Damaged {}
+
+Damaged is Shown {
+  fn text(self) -> LogLine { "the saved state is damaged" }
+}
+
+pub data Pair { start: Size, side_bytes: Size }
+pub data Layout { indexes: Pair, values: List<Pair>, file_bytes: Size }
+
+pub fn Pair.offset(self, side: Side) -> Size { @start + side * @side_bytes }
+
+fn Pair.end(self) -> Size { @start + 2 * @side_bytes }
+
+fn Layout.new(items: [Item], header_bytes: Size) -> Layout {
+  indexes = Pair {
+    start: header_bytes.round_up(block_bytes),
+    side_bytes: ((items.size + 1) * max_entry_bytes).round_up(block_bytes),
+  }
+
+  var values = List<Pair>(), end = indexes.end()
+  for item in items {
+    pair = Pair { start: end, side_bytes: item.size.round_up(block_bytes) }
+    values.push(pair)
+    end = pair.end()
+  }
+
+  Layout { indexes, values, file_bytes: end }
+}
+
+pub fn Entry.spare_side(self) -> Side { 1 - @side }
+
+pub fn Index.side(self) -> Side { @sequence % 2 }
+
+// Returns the index that commits `changes`. Any other item that's `changed` is marked as older,
+// so the report costs no write of its own.
+pub fn Index.after(self, changes: [Change], changed: [Bool], now: Moment) -> Index {
+  require changed.size == @entries.size
+  claim result.sequence > @sequence and result.side() != @side()
+
+  var entries = List.filled_by(changed.size, at => Entry { ..@entries[at], is_older: changed[at] })
+  for change in changes {
+    entries[change.position] = entry_for(change.value, @entries[change.position].spare_side(), now)
+  }
+
+  Index { sequence: @sequence + 1, entries }
+}
+
+fn entry_for(value: Str, side: Side, saved_at: Moment?) -> Entry {
+  Entry { side, length: value.size, checksum: crc.crc64(0, value), saved_at, is_older: false }
+}
+
+pub fn Index.encode(self) -> List<u8> { frame(bytes.encode(self)) }
+
+fn frame(payload: [u8]) -> List<u8> {
+  checked = concat([u32(payload.size).be_bytes(), payload])
+  concat([crc.crc64(0, checked).be_bytes(), checked])
+}
+
+// Returns the payload of the frame that starts at `at`, if it's whole.
+fn unframe(file: [u8], at: Size) -> [u8]? {
+  length = try file.be32(at + 8)
+  checked = try file.slice(at + 8, at + frame_head_bytes + length)
+  if file.be64(at) == crc.crc64(0, checked) { checked[4..] } else { none }
+}
+
+pub fn Contents.unset(items: [Item]) -> Contents {
+  Contents {
+    items,
+    entries: List.filled(items.size, entry_for("", 0, none)),
+    values: List.filled(items.size, ""),
+  }
+}
+
+// A whole new file, with what's needed to go on saving in it.
+pub data Image { file: List<u8>, layout: Layout, index: Index }
+
+pub fn Image.new(contents: Contents) -> Image {
+  var file = frame(bytes.encode(Header { items: contents.items }))
+  layout = Layout.new(contents.items, file.size)
+  entries = contents.entries
+  for sequence in 0..2 {
+    file.grow_to(layout.indexes.offset(sequence), 0)
+    file.extend(Index { sequence, entries }.encode())
+  }
+
+  for at, value in contents.values {
+    file.grow_to(layout.values[at].offset(entries[at].side), 0)
+    file.extend(value)
+  }
+
+  file.grow_to(layout.file_bytes, 0)
+  Image { file, layout, index: Index { sequence: 1, entries } }
+}
+
+// Returns the latest state that was written in full.
+pub fn restore(file: [u8]) -> Restored {
+  payload = unframe(file, 0) else fail Damaged {}
+  header = bytes.try_decode<Header>(payload) else fail Damaged {}
+  layout = Layout.new(header.items, frame_head_bytes + payload.size)
+  if file.size != layout.file_bytes { fail Damaged {} }
+
+  whole = [0, 1].filter_map(side => read_side(file, layout, side))
+  (index, values) = whole.max_by(((each, _)) => each.sequence) else fail Damaged {}
+  Restored {
+    contents: Contents { items: header.items, entries: index.entries, values },
+    has_broken_write: whole.size < 2,
+  }
+}
+
+fn read_side(file: [u8], layout: Layout, side: Side) -> (Index, List<Text>)? {
+  index = try bytes.try_decode<Index>(try unframe(file, layout.indexes.offset(side)))
+  if index.entries.size != layout.values.size { return none }
+
+  var values = List<Text>()
+  for at, entry in index.entries {
+    start = layout.values[at].offset(entry.side)
+    value = try file.slice(start, start + entry.length)
+    if crc.crc64(0, value) != entry.checksum { return none }
+    values.push(try value.utf8())
+  }
+
+  (index, values)
+}
