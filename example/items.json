@@ -5,6 +5,6 @@
   { "name": "fault_codes", "size": 2048, "importance": 90, "essential": true },
   { "name": "seat", "size": 64, "importance": 50, "related": ["mirrors"] },
   { "name": "mirrors", "size": 64, "importance": 50 },
-  { "name": "route", "size": 16000000, "importance": 30 },
+  { "name": "route", "size": 2000000, "importance": 30 },
   { "name": "radio", "size": 64, "importance": 10 }
 ]

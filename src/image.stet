@@ -118,7 +118,7 @@ pub fn Image.new(contents: Contents) -> Image {
   entries = contents.entries
   for sequence in 0..2 {
     file.grow_to(layout.indexes.offset(sequence), 0)
-    file.extend(Index { sequence, entries }.encode())
+    file.extend(Index { sequence, entries: copy entries }.encode())
   }
 
   for at, value in contents.values {
