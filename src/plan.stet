@@ -1,0 +1,62 @@
+// Chooses which groups of related items to save in the time that's left, and in what order.
+
+pub type Cost = Duration where it >= 0s
+
+pub data Candidate { group: Size, is_essential: Bool, importance: u32, cost: Cost }
+pub data Step { candidate: Candidate, is_chosen: Bool }
+
+fn outranks(a: Candidate, b: Candidate) -> Bool {
+  if a.is_essential != b.is_essential { return a.is_essential }
+  if a.importance != b.importance { return a.importance > b.importance }
+  a.cost < b.cost
+}
+
+spec fn micros_spent(steps: [Step]) -> Int {
+  steps.sum(step => if step.is_chosen { step.candidate.cost.micros() } else { 0 })
+}
+
+// Returns every candidate, best first, with whether to save it. `time_left` may be negative.
+pub fn choose(candidates: [Candidate], time_left: Duration) -> List<Step> {
+  claim is_permutation(result.map(step => step.candidate), candidates)
+
+  // Essential groups come first, and within each kind the more important ones do.
+  claim every later in 0..result.size {
+    every earlier in 0..later {
+      is_in_order(result[earlier].candidate, result[later].candidate)
+    }
+  }
+
+  // A group is left out just when it's optional and doesn't fit after those that are ahead of it.
+  claim every at, step in result {
+    step.is_chosen
+      == (step.candidate.is_essential
+        or micros_spent(result[..at]) + step.candidate.cost.micros() <= time_left.micros())
+  }
+
+  // No optional group is part of a plan that's expected to overrun.
+  claim if result.any(step => step.is_chosen and not step.candidate.is_essential) {
+    micros_spent(result) <= time_left.micros()
+  }
+
+  var ranked = copy candidates
+  ranked.sort_with(outranks)
+
+  var steps = List<Step>(), spent = 0
+  for at, candidate in ranked {
+    invariant steps.map(step => step.candidate) == ranked[..at]
+
+    is_chosen = candidate.is_essential or spent + candidate.cost.micros() <= time_left.micros()
+    if is_chosen { spent += candidate.cost.micros() }
+    steps.push(Step { candidate, is_chosen })
+  }
+
+  steps
+}
+
+spec fn is_in_order(first: Candidate, second: Candidate) -> Bool {
+  if first.is_essential == second.is_essential {
+    first.importance >= second.importance
+  } else {
+    first.is_essential
+  }
+}
