@@ -1,10 +1,13 @@
 // The folder that holds the state file.
 import io
 import ./catalog { Item }
-import ./image { Contents, Image, Restored }
+import ./dashboard { Change }
+import ./image { Contents, Image, Index, Layout, Restored }
+import ./timings { Timings, piece_bytes }
 
 // Long enough for a report, or a saver that has just been killed, to let go of the folder.
 const lock_wait = 2s
+const probes = 3
 
 fn state_path(folder: Path) -> Path { "{folder}/state" }
 
@@ -17,4 +20,110 @@ pub fn create(folder: Path, items: [Item]) {
 pub fn inspect(folder: Path) -> Restored {
   _lock = io.lock("{folder}/", lock_wait, shared: true)
   image.restore(io.read(state_path(folder)))
+}
+
+// The state file, open for saving. `index` is the last one that's known to be on the disk.
+pub type Store {
+  path: Path,
+  lock: io.Lock,
+  file: io.File,
+  layout: Layout,
+  index: Index,
+  has_failed: Bool = false,
+  pub readonly timings: Timings = Timings.new(),
+}
+
+pub fn open(folder: Path) -> (Store, Restored) {
+  lock = io.lock("{folder}/", lock_wait)
+  path = state_path(folder)
+  restored = image.restore(io.read(path))
+
+  // After a kill or a failed sync, what was just read may be only in the kernel's cache. A new copy
+  // is surely on the disk, and has all its blocks allocated before any warning.
+  fresh = Image.new(restored.contents)
+  io.save(path, fresh.file)
+
+  file = io.open_to_write(path, create: false)
+  var store = Store { path, lock, file, layout: fresh.layout, index: fresh.index }
+  store.probe()
+  (store, restored)
+}
+
+// Times some writes to a spare side, so that even the first warning has measurements to go by.
+fn Store.probe(edit self) {
+  largest = @layout.values.find_max_by(pair => pair.side_bytes) else return
+  pair = @layout.values[largest]
+  for size in [1, min(pair.side_bytes, piece_bytes)] {
+    filler = List.filled(size, u8(0xa5))
+    for _ in 0..probes {
+      began = Clock.monotonic()
+      @file.write_at(pair.offset(@index.entries[largest].spare_side()), filler)
+      @file.sync()
+      @timings.record(size, Clock.monotonic() - began)
+    }
+  }
+}
+
+// Whether a start after a power cut would call just the `changed` items older. After a failure
+// nobody knows, since the failed save may have reached the disk.
+pub fn Store.reports(self, changed: [Bool]) -> Bool {
+  not @has_failed and @index.entries.map(entry => entry.is_older) == changed
+}
+
+pub type Outcome = saved | gave_way
+
+// Saves all of `changes` or none, and marks the other `changed` items as older. Between the pieces
+// of a large save, it asks whether to drop it.
+pub fn Store.commit(
+  edit self,
+  changes: [Change],
+  changed: [Bool],
+  should_give_way: fn() -> Bool,
+) -> Outcome {
+  // A save is confirmed only once everything that it wrote has been synced.
+  claim if succeeds and result is :saved {
+    after io.File.write_at returned _ { io.File.sync returned _ }
+  } except [should_give_way]
+
+  began = Clock.monotonic()
+
+  // A handle whose sync has failed takes no more writes.
+  if @has_failed { @file = io.open_to_write(@path, create: false) }
+
+  next = @index.after(changes, changed, Clock.now())
+  outcome = @write(changes, next, should_give_way) catch e {
+    @has_failed = true
+    fail e
+  }
+
+  if outcome is :saved {
+    (@index, @has_failed) = (next, false)
+    @timings.record(changes.sum(change => change.value.size), Clock.monotonic() - began)
+  }
+
+  outcome
+}
+
+fn Store.write(self, changes: [Change], next: Index, should_give_way: fn() -> Bool) -> Outcome {
+  var room = piece_bytes
+  for change in changes {
+    start = @layout.values[change.position].offset(next.entries[change.position].side)
+    var done = 0
+    while done < change.value.size {
+      if room == 0 {
+        @file.sync()
+        if should_give_way() { return :gave_way }
+        room = piece_bytes
+      }
+
+      piece = change.value.bytes[done..].first_items(room)
+      @file.write_at(start + done, piece)
+      done += piece.size
+      room -= piece.size
+    }
+  }
+
+  @file.write_at(@layout.indexes.offset(next.side()), next.encode())
+  @file.sync()
+  :saved
 }

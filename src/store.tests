@@ -1,0 +1,84 @@
+import clock { FakeRandom }
+import system { FakeDisk }
+
+with Fs, Disk, FileInfo, FileControl = FakeDisk.new(), Random = FakeRandom.new()
+
+fn new_store(size: Int) -> Store {
+  create("car", ["a", "b"].map(name => Item { name, size, importance: 1 }))
+  open("car").0
+}
+
+fn saved_values() -> List<Text> { inspect("car").contents.values }
+
+fn Store.set(edit self, values: [Str]) {
+  changes = List.filled_by(values.size, position => Change { position, value: values[position] })
+  _ = @commit(changes, [false, false], () => false)
+}
+
+// A value that spans blocks, so that it can be torn.
+fn long_value(version: Int) -> Text { "{version}".repeat(5000) }
+
+test "wherever the power is cut, both items are from the last confirmed save or the next" {
+  Disk.garbles_torn_writes = each(false, true)
+  var store = new_store(5000), confirmed = 0
+  store.set([long_value(0), long_value(0)])
+
+  Disk.power_loss_after = each(0..13)
+  for version in 1..=3 {
+    store.set([long_value(version), long_value(version)]) catch _ { break }
+    confirmed = version
+  }
+
+  _ = take store
+  Disk.restart(each(0..8))
+  values = saved_values()
+  expect values[0] == values[1]
+  expect values[0] == long_value(confirmed) or values[0] == long_value(confirmed + 1)
+}
+
+test "a save works again after a failed sync" {
+  var store = new_store(9)
+  Disk.failing_syncs = 1
+  expect store.set(["1", "1"]) fails io.Error { .. }
+  expect not store.reports([false, false])
+
+  store.set(["2"])
+  expect store.reports([false, false])
+  _ = take store
+  Disk.restart(each(0..4))
+  expect saved_values() == ["2", ""]
+}
+
+test "what a start restores stays restored, even if its sync had failed" {
+  var store = new_store(9)
+  Disk.failing_syncs = 1
+  expect store.set(["1", "1"]) fails io.Error { .. }
+  _ = take store
+
+  expect open("car").1.contents.values == ["1", "1"]
+  Disk.restart(each(0..4))
+  expect saved_values() == ["1", "1"]
+}
+
+test "a full disk doesn't stop a save" {
+  var store = new_store(5000)
+  Fs.free_bytes = 0
+  store.set([long_value(1), long_value(1)])
+}
+
+test "a large save that gives way leaves the old value" {
+  var store = new_store(piece_bytes + 1)
+  store.set(["1"])
+  large = "2".repeat(piece_bytes + 1)
+  gives_way = each(false, true)
+  outcome = store.commit([Change { position: 0, value: large }], [true, false], () => gives_way)
+  expect (outcome is :gave_way) == gives_way
+
+  _ = take store
+  expect saved_values()[0] == if gives_way { "1" } else { large }
+}
+
+test "only one saver can use a folder" {
+  _store = new_store(9)
+  expect open("car") fails io.Error { reason: :busy, .. }
+}
