@@ -1,0 +1,140 @@
+// Decides what the saver does next, from the power, the changed items and the time.
+//
+// Saving goes in rounds. A round saves each group at most once, so that an item that never stops
+// changing can't keep the others from their turn.
+import ./dashboard { Dashboard }
+import ./plan { Candidate, Step }
+import ./timings { Timings }
+
+const attempts_per_round = 3
+const mark_retry_delay = 1s
+
+// A saver that's still running this long after the deadline takes the power to be back.
+const outlast_delay = 1s
+
+pub type Power = steady | fading(deadline: MonotonicTime)
+
+// `mark` writes no value, only which items have changed.
+pub type Action = save(Candidate) | mark | wait(until: MonotonicTime)
+
+pub type Schedule {
+  window: Duration,
+  interval: Duration,
+  pub readonly power: Power = :steady,
+  attempts: Map<Size, Int>? = none,  // used by each group in this round, or none between rounds
+  next_round: MonotonicTime,
+  next_mark: MonotonicTime,
+}
+
+pub fn Schedule.new(window: Duration, interval: Duration, now: MonotonicTime) -> Schedule {
+  Schedule { window, interval, next_round: now + interval, next_mark: now }
+}
+
+fn Schedule.begin_round(edit self, now: MonotonicTime) {
+  @attempts = Map<Size, Int>()
+  @next_round = now + @interval
+  @next_mark = now
+}
+
+// Returns whether the warning is news.
+pub fn Schedule.warn(edit self, at: MonotonicTime) -> Bool {
+  // A repeated warning buys no more time.
+  claim @power == if old @power is :steady { Power.fading(at + @window) } else { old @power }
+
+  if @power is not :steady { return false }
+  @power = :fading(at + @window)
+  @begin_round(at)
+  true
+}
+
+// Returns whether the power was fading. If it was, it may soon fade again, so all that's left is
+// saved at once.
+pub fn Schedule.restore_power(edit self, at: MonotonicTime) -> Bool {
+  if @power is :steady { return false }
+  @power = :steady
+  @begin_round(at)
+  true
+}
+
+pub fn Schedule.has_outlasted_warning(self, now: MonotonicTime) -> Bool {
+  @power is :fading(deadline) and now >= deadline + outlast_delay
+}
+
+// Has a round begin as soon as the current one, if any, is over.
+pub fn Schedule.request_round(edit self) { @next_round = MonotonicTime.distant_past() }
+
+pub fn Schedule.record_save(edit self, group: Size, succeeded: Bool) {
+  edit attempts = @attempts else panic("a save is part of a round")
+  attempts.get_or_insert(group, 0) += if succeeded { attempts_per_round } else { 1 }
+}
+
+pub fn Schedule.record_failed_mark(edit self, now: MonotonicTime) {
+  @next_mark = now + mark_retry_delay
+}
+
+// An optional save gives way to a warning that it wasn't planned for.
+pub fn Schedule.should_give_way(self, saving: Candidate, planned_under: Power) -> Bool {
+  not saving.is_essential and @power is :fading(_) and @power != planned_under
+}
+
+// Plans the rest of this round.
+pub fn Schedule.steps(self, board: Dashboard, timings: Timings, now: MonotonicTime) -> List<Step> {
+  waiting = candidates(board, timings).filter(candidate => @has_turn(candidate.group))
+  plan.choose(waiting, if @power is :fading(deadline) { deadline - now } else { forever })
+}
+
+fn Schedule.has_turn(self, group: Size) -> Bool {
+  @attempts is some(attempts) and (attempts.get(group) else 0) < attempts_per_round
+}
+
+// The plan is made again before each save, with the time that's really left.
+fn Schedule.next_save(self, board: Dashboard, timings: Timings, now: MonotonicTime) -> Candidate? {
+  @steps(board, timings, now).first_where(step => step.is_chosen)?.candidate
+}
+
+// `is_marked` says whether the disk already knows which items have changed.
+pub fn Schedule.next_action(
+  edit self,
+  board: Dashboard,
+  timings: Timings,
+  is_marked: Bool,
+  now: MonotonicTime,
+) -> Action {
+  if @next_save(board, timings, now) is some(candidate) { return :save(candidate) }
+  if now >= @next_round {
+    @begin_round(now)
+    if @next_save(board, timings, now) is some(candidate) { return :save(candidate) }
+  }
+
+  @attempts = none
+  if not is_marked and now >= @next_mark { return :mark }
+
+  var until = @next_round
+  if not is_marked { until = min(until, @next_mark) }
+  if @power is :fading(deadline) { until = min(until, deadline + outlast_delay) }
+  :wait(until)
+}
+
+// There's one for each group that has a change.
+fn candidates(board: Dashboard, timings: Timings) -> List<Candidate> {
+  var groups = List<Size>()
+  for cell in board.cells {
+    if cell.is_changed() { groups.push_unique(cell.group) }
+  }
+
+  groups.map(group => candidate_for(group, board, timings))
+}
+
+// Only the changed items count, toward a group's rank as well as its cost.
+fn candidate_for(group: Size, board: Dashboard, timings: Timings) -> Candidate {
+  var is_essential = false, importance = u32(0), bytes = 0
+  for cell in board.cells {
+    if cell.group == group and cell.unsaved is some(value) {
+      is_essential = is_essential or cell.item.essential
+      importance = max(importance, cell.item.importance)
+      bytes += value.size
+    }
+  }
+
+  Candidate { group, is_essential, importance, cost: timings.estimate(bytes) }
+}

@@ -1,0 +1,95 @@
+import ./fixtures { new_dashboard }
+
+// A saver with a window of 100 ms, whose saves have been taking 24 ms and so are allowed 30.
+type Bench { board: Dashboard, timings: Timings, schedule: Schedule, now: MonotonicTime }
+
+fn Bench.new() -> Bench {
+  var board = new_dashboard(), timings = Timings.new()
+  board.apply_line(`{"radio": 1, "route": 1, "seat": 1, "fault_codes": 1, "odometer": 1}`)
+  timings.record(1, 24ms)
+  now = Clock.monotonic()
+  Bench { board, timings, schedule: Schedule.new(100ms, 1m, now), now }
+}
+
+fn Bench.next(edit self, is_marked: Bool = true) -> Action {
+  @schedule.next_action(@board, @timings, is_marked, @now)
+}
+
+// Makes up to `count` saves, and returns the names of their groups.
+fn Bench.save(edit self, count: Int = 99, took: Duration = 24ms, succeeded: Bool = true) -> Text {
+  var names = List<Text>()
+  while names.size < count and @next() is :save(candidate) {
+    @now += took
+    if succeeded { @board.confirm(candidate.group) }
+    @schedule.record_save(candidate.group, succeeded)
+    names.push(@board.cells[candidate.group].item.name)
+  }
+
+  names.join(" ")
+}
+
+fn warned() -> Bench {
+  var bench = Bench.new()
+  expect bench.schedule.warn(bench.now)
+  bench
+}
+
+test "with steady power, everything is saved once in each interval" {
+  var bench = Bench.new()
+  expect bench.next() == :wait(bench.now + 1m)
+  bench.now += 1m
+  expect bench.save() == "odometer fault_codes seat route radio"
+}
+
+test "a warning saves what fits, by how long its own saves take" {
+  var bench = warned()
+  (took, saved) = each(
+    (1ms, "odometer fault_codes seat route radio"),
+    (24ms, "odometer fault_codes seat"),
+    (500ms, "odometer fault_codes"),
+  )
+
+  expect bench.save(took: took) == saved
+}
+
+test "an unchanged odometer doesn't make its group essential" {
+  var bench = warned()
+  _ = bench.save(took: 0s)
+  bench.board.apply_line(`{"trip": 2, "fault_codes": 2}`)
+  bench.schedule.request_round()
+  expect bench.save(took: 99ms) == "fault_codes"
+}
+
+test "power that returns lifts the deadline, and the next warning starts over" {
+  var bench = warned()
+  expect bench.save() == "odometer fault_codes seat"
+  expect bench.schedule.restore_power(bench.now)
+  expect bench.save(count: 1) == "route"
+
+  bench.board.apply_line(`{"odometer": 2}`)
+  expect bench.schedule.warn(bench.now)
+  expect bench.save() == "odometer radio"
+}
+
+test "an odometer that keeps changing doesn't take the others' turns" {
+  var bench = warned()
+  expect bench.save(count: 1, took: 1ms) == "odometer"
+  bench.board.apply_line(`{"odometer": 2}`)
+  bench.schedule.request_round()
+  expect bench.save(took: 1ms) == "fault_codes seat route radio odometer"
+}
+
+test "a failed save is tried three times before the next one" {
+  var bench = warned()
+  expect bench.save(count: 4, succeeded: false) == "odometer odometer odometer fault_codes"
+}
+
+test "a mark never goes ahead of a save, and waits a second after it fails" {
+  var bench = warned()
+  expect bench.next(is_marked: false) is :save(_)
+
+  bench = Bench.new()
+  expect bench.next(is_marked: false) == :mark
+  bench.schedule.record_failed_mark(bench.now)
+  expect bench.next(is_marked: false) == :wait(bench.now + 1s)
+}
