@@ -3,18 +3,31 @@ import cli
 import io
 import ./catalog
 import ./report
+import ./saver
 import ./store
 
 // Saves a dashboard's state before the power fades.
 type Command =
   | init(folder: cli.File, items: cli.File)  // make a new state for the items in a JSON file
+  | run(folder: cli.File, Settings)  // restore the items, then save the changes on standard input
   | report(folder: cli.File)  // say which saved items are current, and which are older
 
+data Settings {
+  window: Positive = 200ms,  // how long the power lasts after a warning
+  interval: Positive = 30s,  // how often to save while the power is steady
+}
+
+type Positive = Duration where it > 0s, "must be more than 0"
+
 Command is cli.Cli
+Settings is cli.Cli { window as "--window TIME", interval as "--interval TIME" }
 
 fn perform(command: Command) -> u8 {
   match command {
     :init(folder, items) => store.create(folder.path(), catalog.parse(io.read(items.path())))
+    :run(folder, settings) => if not saver.run(folder.path(), settings.window, settings.interval) {
+      return io.report(1, "dashsave: some changes weren't saved")
+    }
     :report(folder) => for line in report.lines(store.inspect(folder.path())) {
       Console.print(line)
     }
