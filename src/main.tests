@@ -126,3 +126,109 @@ test "a line can't forge a confirmation" {
     expect output.contains("refused 1") and not output.contains("\nsaved")
   })
 }
+
+// Every group has a change, on a disk whose syncs take 20 ms. The route needs eight of them.
+fn busy_saver() -> HostProcess {
+  set_disk_fault(:slow(20ms))
+  route = "7".repeat(1_999_998)
+  saver_with(
+    `{"radio": 5, "seat": 4, "trip": 2, "fault_codes": 3, "odometer": 1, "route": "` + route + `"}`
+  )
+}
+
+// What a saver has printed since its first acknowledgment, without the times.
+fn story(saver: HostProcess) -> Text {
+  since = saver.stdout().cut_text("acknowledged 1\n").1 else panic("it was awaited")
+  since.lines().map(line => line.cut_text(" (").0).join("\n")
+}
+
+test "a warning saves what the measured times allow, and the next start says what's older" {
+  with_car(() => {
+    saver = busy_saver()
+    saver.signal(:pwr)
+    wait(200ms)
+    power_loss()
+    expect story(saver) == """
+      warning
+      plan odometer=1 trip
+      plan fault_codes
+      plan seat
+      skip route
+      plan radio
+      saved odometer=1 trip
+      saved fault_codes
+      saved seat
+      saved radio
+      finished without route
+      """
+    expect next_start() == [
+      "current odometer=1",
+      "current trip=2",
+      "current fault_codes=3",
+      "current seat=4",
+      "older route",
+      "current radio=5",
+    ]
+  })
+}
+
+test "what was skipped is saved if the power returns midway, or outlasts the warning" {
+  with_car(() => {
+    saver = busy_saver()
+    saver.signal(:pwr)
+    wait(30ms)
+    returns = each(true, false)
+    if returns { saver.signal(:usr1) }
+    await_output(saver, "saved route")
+    expect saver.stdout().contains(if returns { "power returned" } else { "power outlasted" })
+
+    saver.type_text(`{"odometer": 9, "radio": 5}` + "\n")
+    await_output(saver, "acknowledged 2")
+    saver.signal(:pwr)
+    wait(30ms)
+    power_loss()
+    expect story(saver).ends_with("warning\nplan odometer=9\nsaved odometer=9\nfinished")
+    restored = next_start()
+    expect restored[0] == "current odometer=9"
+      and restored.count(line => line.starts_with("current")) == 6
+  })
+}
+
+test "a large routine save gives way to a warning" {
+  with_car(() => {
+    saver = busy_saver()
+    wait(29s)
+    for _ in 0..100 {
+      if not saver.stdout().contains("saved seat") { wait(20ms) }
+    }
+
+    saver.type_text(`{"odometer": 9}` + "\n")
+    saver.signal(:pwr)
+    wait(70ms)
+    power_loss()
+    expect saver.stdout().contains("interrupted route")
+    expect next_start()[0] == "current odometer=9"
+  })
+}
+
+test "a change that comes during a warning is saved too" {
+  with_car(() => {
+    saver = saver_with(`{"odometer": 1}`)
+    saver.signal(:pwr)
+    wait(50ms)
+    saver.type_text(`{"odometer": 2}` + "\n")
+    wait(50ms)
+    power_loss()
+    expect next_start() == ["current odometer=2"]
+  })
+}
+
+test "a request to stop saves everything, even during a warning" {
+  with_car(() => {
+    saver = busy_saver()
+    if each(false, true) { saver.signal(:pwr) }
+    saver.signal(each(:term, :int, :hup))
+    expect saver.wait_for_exit(5s) == 0
+    expect next_start().count(line => line.starts_with("current")) == 6
+  })
+}

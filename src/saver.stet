@@ -1,11 +1,12 @@
 // The running saver. One task owns the state, and takes in changes only between saves.
+import sockets
 import tasks
 import ./dashboard { Dashboard }
 import ./inbox { Ending }
 import ./outbox { say }
 import ./plan { Candidate }
 import ./report
-import ./schedule { Schedule }
+import ./schedule { Power, Schedule }
 import ./store { Store }
 
 type Saver {
@@ -15,18 +16,25 @@ type Saver {
   lines_read: Int = 0,
   lines_acknowledged: Int = 0,
   ending: Ending? = none,
+  explained: Power = :steady,  // the last warning whose plan was printed
+  concluded: Power = :steady,  // the last warning whose result was printed
 }
 
 // Runs until it's told to stop. Returns whether all of the input was read and saved.
 pub fn run(folder: Path, window: Duration, interval: Duration) -> Bool {
-  tasks.cancel_when(
-    () => {
-      var saver = Saver.start(folder, window, interval)
-      saver.work()
-      outbox.flush()
-      saver.ending == :stopped and saver.is_all_saved()
-    },
-    () => { _ = tasks.all(inbox.read_lines, outbox.print_lines) },
+  sockets.receive_signals(
+    inbox.signal_kinds,
+    signals => tasks.cancel_when(
+      () => {
+        var saver = Saver.start(folder, window, interval)
+        saver.work()
+        outbox.flush()
+        saver.ending == :stopped and saver.is_all_saved()
+      },
+      () => {
+        _ = tasks.all(() => inbox.listen(signals), inbox.read_lines, outbox.print_lines)
+      },
+    ),
   )
 }
 
@@ -42,18 +50,54 @@ fn Saver.start(folder: Path, window: Duration, interval: Duration) -> Saver {
 }
 
 fn Saver.work(edit self) {
-  while tasks.yield_now() {
+  // The sleep lets the other tasks hand over what has just arrived.
+  while tasks.sleep(0s) is :woke {
+    follow_power(edit @schedule)
     @take_input()
     @acknowledge()
+    @explain_plan()
     match @schedule.next_action(@board, @store.timings, @is_marked(), Clock.monotonic()) {
       :save(candidate) => @save(candidate)
       :mark => @mark()
       :wait(until) => {
-        if @ending is not none { return }
+        @conclude_warning()
+
+        // What a warning left out can still be saved if the power lasts, so a stop waits to see.
+        if @ending is not none and (@schedule.power is :steady or @is_all_saved()) { return }
         inbox.wait(until)
       }
     }
   }
+}
+
+fn follow_power(edit turns: Schedule) {
+  if turns.has_outlasted_warning(Clock.monotonic()) and turns.restore_power(Clock.monotonic()) {
+    say("power outlasted the warning")
+  }
+
+  for signal in inbox.collect_signals() {
+    match signal {
+      :warning(at) => if turns.warn(at) { say("warning") }
+      :restored(at) => if turns.restore_power(at) { say("power returned") }
+    }
+  }
+}
+
+fn Saver.explain_plan(edit self) {
+  if @schedule.power is :steady or @schedule.power == @explained { return }
+  @explained = @schedule.power
+  for step in @schedule.steps(@board, @store.timings, Clock.monotonic()) {
+    verb = if step.is_chosen { "plan" } else { "skip" }
+    say("{verb} {@label(step.candidate.group)} (about {step.candidate.cost})")
+  }
+}
+
+fn Saver.conclude_warning(edit self) {
+  if @schedule.power is :steady or @schedule.power == @concluded { return }
+  @concluded = @schedule.power
+  left =
+    @board.cells.filter_map(cell => if cell.is_changed() { some(cell.item.name) } else { none })
+  say(if left.is_empty() { "finished" } else { "finished without {left.join(" ")}" })
 }
 
 fn Saver.is_marked(self) -> Bool { @store.reports(@board.changed()) }
@@ -61,16 +105,17 @@ fn Saver.is_marked(self) -> Bool { @store.reports(@board.changed()) }
 fn Saver.is_all_saved(self) -> Bool { not @board.changed().has(true) and @is_marked() }
 
 fn Saver.take_input(edit self) {
-  arrivals = inbox.collect()
+  input = inbox.collect_input()
   if @ending is not none { return }
 
-  for line in arrivals.lines {
+  for line in input.lines {
     @lines_read += 1
     @board.apply_line(line) catch e { say("refused {@lines_read} {e}") }
   }
 
-  @ending = arrivals.ending
-  if @ending is not none { @schedule.request_round() }
+  @ending = input.ending
+  is_urgent = @schedule.power is :fading(_) and not input.lines.is_empty()
+  if is_urgent or @ending is not none { @schedule.request_round() }
 }
 
 // A line is acknowledged once the disk has its values, or says that it lacks them. So an item is
@@ -93,10 +138,16 @@ fn Saver.save(edit self, candidate: Candidate) {
   group = candidate.group
   label = @label(group)
   began = Clock.monotonic()
-  _ = @store.commit(@board.changes_in(group), @board.changed(), () => false) catch e {
+  planned_under = @schedule.power
+  outcome = @store.commit(@board.changes_in(group), @board.changed(), () => {
+    follow_power(edit @schedule)
+    @schedule.should_give_way(candidate, planned_under)
+  }) catch e {
     @schedule.record_save(group, succeeded: false)
     return say("failed to save {label}: {e}")
   }
+
+  if outcome is :gave_way { return say("interrupted {label}") }
 
   @board.confirm(group)
   @schedule.record_save(group, succeeded: true)
