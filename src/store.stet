@@ -1,5 +1,6 @@
 // The folder that holds the state file.
 import io
+import system
 import ./catalog { Item }
 import ./dashboard { Change }
 import ./image { Contents, Image, Index, Layout, Restored }
@@ -58,7 +59,7 @@ fn Store.probe(edit self) {
     for _ in 0..probes {
       began = Clock.monotonic()
       @file.write_at(pair.offset(@index.entries[largest].spare_side()), filler)
-      @file.sync()
+      sync_data(@file)
       @timings.record(size, Clock.monotonic() - began)
     }
   }
@@ -82,7 +83,7 @@ pub fn Store.commit(
 ) -> Outcome {
   // A save is confirmed only once everything that it wrote has been synced.
   claim if succeeds and result is :saved {
-    after io.File.write_at returned _ { io.File.sync returned _ }
+    after io.File.write_at returned _ { Disk.sync_yielding returned :done }
   } except [should_give_way]
 
   began = Clock.monotonic()
@@ -111,7 +112,7 @@ fn Store.write(self, changes: [Change], next: Index, should_give_way: fn() -> Bo
     var done = 0
     while done < change.value.size {
       if room == 0 {
-        @file.sync()
+        sync_data(@file)
         if should_give_way() { return :gave_way }
         room = piece_bytes
       }
@@ -124,6 +125,18 @@ fn Store.write(self, changes: [Change], next: Index, should_give_way: fn() -> Bo
   }
 
   @file.write_at(@layout.indexes.offset(next.side()), next.encode())
-  @file.sync()
+  sync_data(@file)
   :saved
+}
+
+// This is fdatasync. `File.sync` would also save the file's times, and so wait for the file
+// system's journal, which other programs may have filled.
+fn sync_data(file: io.File) {
+  match Disk.sync_yielding(file.handle, whole: false) {
+    :done => {}
+    :failed(reason) => fail file.error(reason)
+    :timed_out => fail file.error(:busy)
+    :canceled => fail file.error(:canceled)
+    :malformed => fail file.error(:other)
+  }
 }
