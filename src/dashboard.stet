@@ -9,6 +9,17 @@ pub data Change { position: Size, value: Text }
 
 pub type Dashboard { pub readonly cells: List<Cell> }
   claim every cell in @cells { is_sound(cell) }
+  // No counter ever falls, in its saved value or its live one.
+  claim every method {
+    @cells.size == (old @cells).size
+      and every at, cell in @cells { has_not_fallen((old @cells)[at], cell) }
+  }
+
+spec fn has_not_fallen(was: Cell, now: Cell) -> Bool {
+  now.item == was.item
+    and (not was.item.counter
+      or (reading(was.saved) <= reading(now.saved) and reading(was.live()) <= reading(now.live())))
+}
 
 // What's waiting to be saved differs from what's saved, and wouldn't lower a counter.
 spec fn is_sound(cell: Cell) -> Bool {

@@ -89,6 +89,13 @@ fn Schedule.has_turn(self, group: Size) -> Bool {
 
 // The plan is made again before each save, with the time that's really left.
 fn Schedule.next_save(self, board: Dashboard, timings: Timings, now: MonotonicTime) -> Candidate? {
+  // While a changed essential item still has its turn, the next save is an essential one.
+  claim every cell in board.cells {
+    if cell.is_changed() and cell.item.essential and @has_turn(cell.group) {
+      result is some(next) and next.is_essential
+    }
+  }
+
   @steps(board, timings, now).first_where(step => step.is_chosen)?.candidate
 }
 
@@ -117,8 +124,20 @@ pub fn Schedule.next_action(
 
 // There's one for each group that has a change.
 fn candidates(board: Dashboard, timings: Timings) -> List<Candidate> {
+  claim every cell in board.cells {
+    if cell.is_changed() {
+      any candidate in result {
+        candidate.group == cell.group and (candidate.is_essential or not cell.item.essential)
+      }
+    }
+  }
+
   var groups = List<Size>()
-  for cell in board.cells {
+  for at, cell in board.cells {
+    invariant every seen in board.cells[..at] {
+      if seen.is_changed() { groups.has(seen.group) }
+    }
+
     if cell.is_changed() { groups.push_unique(cell.group) }
   }
 
@@ -127,6 +146,10 @@ fn candidates(board: Dashboard, timings: Timings) -> List<Candidate> {
 
 // Only the changed items count, toward a group's rank as well as its cost.
 fn candidate_for(group: Size, board: Dashboard, timings: Timings) -> Candidate {
+  claim result.group == group
+  claim result.is_essential
+    == board.cells.any(cell => cell.group == group and cell.is_changed() and cell.item.essential)
+
   var is_essential = false, importance = u32(0), bytes = 0
   for cell in board.cells {
     if cell.group == group and cell.unsaved is some(value) {
