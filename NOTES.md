@@ -8,6 +8,9 @@
   push out a more important one that fits.
 - **How long does the power last?** A signal can't say, so the operator does. A warning that follows
   a return of power is given the whole time again, though a real capacitor may not have recharged.
+- **Does it have to survive a disk that spoils synced data?** It's taken not to. Damage to the
+  latest save looks like a torn write, so the save before it is restored, with a `note` line in the
+  report, and that may have a lower odometer. If neither is whole, the saver refuses to start.
 
 ## Rules that must always hold
 1. My odometer never comes back lower than the last value that was confirmed as saved.
@@ -17,3 +20,23 @@
 5. An item that's reported as current has the last value that the saver acknowledged, or a later one.
 6. An optional item is left out only if recent write times say that it won't fit.
 7. If the power returns midway, nothing is lost, and the next warning works like the first.
+
+## Other rules
+- Saving goes in rounds. Each group has one turn in a round, with three tries if the disk fails. An
+  essential item that changes again after its turn waits for the next round, which during a warning
+  follows at once.
+- A group ranks as its highest changed item. Of two that rank alike, the quicker goes first.
+- An estimate comes from the median of the last five small saves and of the last five large ones,
+  plus a quarter.
+- An item that goes back to its saved value is unchanged. Values are compared as JSON text.
+- A repeated warning doesn't move the deadline. A saver that's still alive a second after the
+  deadline takes the power to be back.
+- An optional save that's under way gives way to a warning after at most 256 KB more.
+- A stop during a warning keeps to the plan, and saves the rest only once the power is back. After
+  a stop signal, input that hasn't been read is left.
+- A folder's items are fixed by `init`, which never replaces a state. A missing state is an error,
+  and not a new car.
+- A start copies the state file, so it needs that much free space. Saves overwrite it in place.
+- While a saver runs, another saver or a report on its folder gives up after 2 s.
+- Standard output never holds up a save. Past 100,000 unread lines, more are dropped and then counted
+  in a `dropped N lines`. At the exit, the reader gets 5 s to catch up.
