@@ -8,8 +8,10 @@ import ./fixtures { example_items }
 with scenarios
 
 // Runs a scene on a machine whose folder `car` has a new state for the example's items.
-fn with_car(scene: fn()) {
-  scenarios.run(main, autostart: false, files: [("items.json", example_items)], () => {
+fn with_car(scene: fn()) { with_items(example_items, scene) }
+
+fn with_items(items: [u8], scene: fn()) {
+  scenarios.run(main, autostart: false, files: [("items.json", items)], () => {
     expect run_command("init car items.json") == CommandResult {}
     scene()
   })
@@ -25,8 +27,8 @@ fn await_output(saver: HostProcess, text: Str) {
 }
 
 // Starts a saver, and has it acknowledge a line.
-fn saver_with(line: Str) -> HostProcess {
-  saver = start_command("run car")
+fn saver_with(line: Str, command: Str = "run car") -> HostProcess {
+  saver = start_command(command)
   saver.type_text("{line}\n")
   await_output(saver, "acknowledged 1\n")
   saver
@@ -230,5 +232,64 @@ test "a request to stop saves everything, even during a warning" {
     saver.signal(each(:term, :int, :hup))
     expect saver.wait_for_exit(5s) == 0
     expect next_start().count(line => line.starts_with("current")) == 6
+  })
+}
+
+const odometer_item =
+  `{"name": "odometer", "size": 16, "importance": 100, "essential": true, "counter": true}`
+
+// The simulated disk takes 4 ms by itself.
+fn slow_syncs_to_15ms() { set_disk_fault(:slow(11ms)) }
+
+// What each of a saver's confirmed saves held.
+fn saves(saver: HostProcess) -> List<Text> {
+  saver.stdout().lines().filter_map(line => Text(try line.cut_text(" (").0.strip_prefix("saved ")))
+}
+
+test "an essential change during a warning is saved next, and then optional saves go on" {
+  settings = List.filled_by(40, at => "\{\"name\": \"s{at}\", \"size\": 64, \"importance\": 1}")
+  changes = List.filled_by(40, at => "\"s{at}\": 1")
+  with_items("[{odometer_item}, {settings.join(", ")}]", () => {
+    slow_syncs_to_15ms()
+    saver = saver_with("\{\"odometer\": 100, {changes.join(", ")}}")
+    saver.signal(:pwr)
+    wait(33ms)
+    saver.type_text(`{"odometer": 101}` + "\n")
+    wait(167ms)
+    power_loss()
+    expect saves(saver)[..6] == ["odometer=100", "s0", "s1", "odometer=101", "s2", "s3"]
+    expect next_start()[0] == "current odometer=101"
+  })
+}
+
+// Sends a higher odometer every 5 ms.
+fn drive(saver: HostProcess, from: Int, to: Int) {
+  for reading in from..to {
+    saver.type_text("\{\"odometer\": {reading}}\n")
+    wait(5ms)
+  }
+}
+
+test "an odometer that keeps changing takes a whole warning from the radio" {
+  with_car(() => {
+    slow_syncs_to_15ms()
+    saver = saver_with(`{"radio": 1}`)
+    drive(saver, 1, 10)
+    saver.signal(:pwr)
+    drive(saver, 10, 54)
+    power_loss()
+    expect saves(saver).size >= 13
+    expect saves(saver).filter(save => not save.starts_with("odometer=")) == []
+  })
+}
+
+test "with steady power, an odometer that keeps changing leaves the radio its turn" {
+  with_car(() => {
+    slow_syncs_to_15ms()
+    saver = start_command("run car --interval 100ms")
+    saver.type_text(`{"radio": 1}` + "\n")
+    while not saver.stdout().contains("ready\n") { wait(1ms) }
+    drive(saver, 1, 30)
+    expect saves(saver) is [first, "radio"] and first.starts_with("odometer=")
   })
 }
