@@ -15,13 +15,17 @@ fn Bench.next(edit self, is_marked: Bool = true) -> Action {
   @schedule.next_action(@board, @timings, is_marked, @now)
 }
 
+fn Bench.finish(edit self, save: Candidate, took: Duration, succeeded: Bool) {
+  @now += took
+  if succeeded { @board.confirm(save.group) }
+  @schedule.record_save(save.group, succeeded)
+}
+
 // Makes up to `count` saves, and returns the names of their groups.
 fn Bench.save(edit self, count: Int = 99, took: Duration = 24ms, succeeded: Bool = true) -> Text {
   var names = List<Text>()
   while names.size < count and @next() is :save(candidate) {
-    @now += took
-    if succeeded { @board.confirm(candidate.group) }
-    @schedule.record_save(candidate.group, succeeded)
+    @finish(candidate, took, succeeded)
     names.push(@board.cells[candidate.group].item.name)
   }
 
@@ -92,4 +96,39 @@ test "a mark never goes ahead of a save, and waits a second after it fails" {
   expect bench.next(is_marked: false) == :mark
   bench.schedule.record_failed_mark(bench.now)
   expect bench.next(is_marked: false) == :wait(bench.now + 1s)
+}
+
+type Named = odometer | trip | fault_codes | seat | radio
+type Event = change(Named) | good_save | failed_save | warning | power_back
+
+test "in a warning, nothing goes ahead of an essential change until it's saved or has failed thrice" (
+  events: List<Event>,
+) {
+  var bench = warned()
+
+  // The tries that are still owed to the latest essential change in each group.
+  var owed = Map<Int, Int>.of_pairs([(0, 3), (3, 3)])
+  for at, event in events {
+    is_warned = bench.schedule.power is :fading(_)
+    match event {
+      :change(item) => {
+        bench.board.apply_line("\{\"{item.name}\": {at + 2}}")
+        bench.schedule.request_round()
+        if item is :odometer { owed[0] = 3 }
+        if item is :fault_codes { owed[3] = 3 }
+      }
+      :good_save | :failed_save => {
+        action = bench.next()
+        if is_warned and owed.any((_, tries) => tries > 0) {
+          expect action is :save(next) and next.is_essential
+        }
+
+        :save(candidate) = action else continue
+        bench.finish(candidate, 1ms, succeeded: event is :good_save)
+        owed.get_or_insert(candidate.group, 0) -= if event is :good_save { 3 } else { 1 }
+      }
+      :warning => _ = bench.schedule.warn(bench.now)
+      :power_back => _ = bench.schedule.restore_power(bench.now)
+    }
+  }
 }
