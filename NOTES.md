@@ -15,7 +15,8 @@
 ## Rules that must always hold
 1. My odometer never comes back lower than the last value that was confirmed as saved.
 2. Related items come back from the same moment, wherever the power was cut.
-3. Essential items are attempted before optional ones, however little time there is.
+3. Essential items are attempted before optional ones, however little time there is. During a
+   warning, an optional save never begins while an essential change is waiting to be attempted.
 4. An item that hasn't changed isn't written.
 5. An item that's reported as current has the last value that the saver acknowledged, or a later one.
 6. An optional item is left out only if recent write times say that it won't fit.
@@ -23,8 +24,11 @@
 
 ## Other rules
 - Saving goes in rounds. Each group has one turn in a round, with three tries if the disk fails. An
-  essential item that changes again after its turn waits for the next round, which during a warning
-  follows at once.
+  item that changes again after its turn waits for the next round, which during a warning follows at
+  once.
+- During a warning, an essential change doesn't wait for a round, even if that takes the whole
+  window. Each new value is attempted until it's saved or has failed three tries. An essential group
+  that has just had a turn lets the other waiting essential groups have theirs first.
 - A group ranks as its highest changed item. Of two that rank alike, the quicker goes first.
 - An estimate comes from the median of the last five small saves and of the last five large ones,
   plus a quarter.

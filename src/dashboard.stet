@@ -3,7 +3,13 @@ import json
 import ./catalog { Item }
 
 // A value is JSON text, or is empty if the item has never been set.
-pub data Cell { item: Item, group: Size, saved: Text, unsaved: Text? = none }
+pub data Cell {
+  item: Item,
+  group: Size,
+  saved: Text,
+  unsaved: Text? = none,
+  failed_saves: Int = 0,  // since its live value last changed
+}
 
 pub data Change { position: Size, value: Text }
 
@@ -103,6 +109,7 @@ fn Dashboard.apply(edit self, values: [Text?]) {
 
   for at, edit cell in @cells {
     if values[at] is some(value) {
+      if value != cell.live() { cell.failed_saves = 0 }
       cell.unsaved = if value == cell.saved { none } else { value }
     }
   }
@@ -145,5 +152,12 @@ pub fn Dashboard.confirm(edit self, group: Size) {
 
   for edit cell in @cells {
     if cell.group == group and cell.unsaved.take() is some(value) { cell.saved = value }
+  }
+}
+
+// Records that `changes_in(group)` couldn't be written.
+pub fn Dashboard.record_failure(edit self, group: Size) {
+  for edit cell in @cells {
+    if cell.group == group { cell.failed_saves += 1 }
   }
 }

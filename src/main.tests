@@ -293,3 +293,16 @@ test "with steady power, an odometer that keeps changing leaves the radio its tu
     expect saves(saver) is [first, "radio"] and first.starts_with("odometer=")
   })
 }
+
+test "an essential save that fails three times in a warning lets the optional ones be tried" {
+  with_car(() => {
+    saver = saver_with(`{"odometer": 1, "radio": 1}`)
+    set_disk_fault(:error)
+    saver.signal(:pwr)
+    wait(200ms)
+    tries = story(saver).lines().filter_map(line => line.cut(':').0.strip_prefix("failed to save "))
+    expect tries.join(" ") == "odometer=1 odometer=1 odometer=1 radio radio radio"
+    power_loss()
+    set_disk_fault(:ok)
+  })
+}

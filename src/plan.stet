@@ -2,11 +2,19 @@
 
 pub type Cost = Duration where it >= 0s
 
-pub data Candidate { group: Size, is_essential: Bool, importance: u32, cost: Cost }
+pub data Candidate {
+  group: Size,
+  is_essential: Bool,
+  is_repeat: Bool = false,  // it has just had a turn, and has changed again
+  importance: u32,
+  cost: Cost,
+}
+
 pub data Step { candidate: Candidate, is_chosen: Bool }
 
 fn outranks(a: Candidate, b: Candidate) -> Bool {
   if a.is_essential != b.is_essential { return a.is_essential }
+  if a.is_repeat != b.is_repeat { return b.is_repeat }
   if a.importance != b.importance { return a.importance > b.importance }
   a.cost < b.cost
 }
@@ -19,7 +27,8 @@ spec fn micros_spent(steps: [Step]) -> Int {
 pub fn choose(candidates: [Candidate], time_left: Duration) -> List<Step> {
   claim is_permutation(result.map(step => step.candidate), candidates)
 
-  // Essential groups come first, and within each kind the more important ones do.
+  // Essential groups come first. Within each kind repeats come last, and otherwise the more
+  // important groups come first.
   claim every later in 0..result.size {
     every earlier in 0..later {
       is_in_order(result[earlier].candidate, result[later].candidate)
@@ -54,9 +63,11 @@ pub fn choose(candidates: [Candidate], time_left: Duration) -> List<Step> {
 }
 
 spec fn is_in_order(first: Candidate, second: Candidate) -> Bool {
-  if first.is_essential == second.is_essential {
-    first.importance >= second.importance
-  } else {
+  if first.is_essential != second.is_essential {
     first.is_essential
+  } else if first.is_repeat != second.is_repeat {
+    second.is_repeat
+  } else {
+    first.importance >= second.importance
   }
 }

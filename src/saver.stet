@@ -143,6 +143,7 @@ fn Saver.save(edit self, candidate: Candidate) {
     follow_power(edit @schedule)
     @schedule.should_give_way(candidate, planned_under)
   }) catch e {
+    @board.record_failure(group)
     @schedule.record_save(group, succeeded: false)
     return say("failed to save {label}: {e}")
   }

@@ -1,8 +1,10 @@
 // Decides what the saver does next, from the power, the changed items and the time.
 //
 // Saving goes in rounds. A round saves each group at most once, so that an item that never stops
-// changing can't keep the others from their turn.
-import ./dashboard { Dashboard }
+// changing can't keep the others from their turn. During a warning, an essential change doesn't
+// wait for the next round. It goes ahead of the optional groups, and takes turns only with the
+// other essential ones.
+import ./dashboard { Cell, Dashboard }
 import ./plan { Candidate, Step }
 import ./timings { Timings }
 
@@ -22,6 +24,7 @@ pub type Schedule {
   interval: Duration,
   pub readonly power: Power = :steady,
   attempts: Map<Size, Int>? = none,  // used by each group in this round, or none between rounds
+  served: Set<Size> = Set(),         // the essential groups that the latest saves were for
   next_round: MonotonicTime,
   next_mark: MonotonicTime,
 }
@@ -32,6 +35,7 @@ pub fn Schedule.new(window: Duration, interval: Duration, now: MonotonicTime) ->
 
 fn Schedule.begin_round(edit self, now: MonotonicTime) {
   @attempts = Map<Size, Int>()
+  @served.clear()
   @next_round = now + @interval
   @next_mark = now
 }
@@ -79,12 +83,35 @@ pub fn Schedule.should_give_way(self, saving: Candidate, planned_under: Power) -
 
 // Plans the rest of this round.
 pub fn Schedule.steps(self, board: Dashboard, timings: Timings, now: MonotonicTime) -> List<Step> {
-  waiting = candidates(board, timings).filter(candidate => @has_turn(candidate.group))
+  waiting = candidates(board, timings)
+    .filter(candidate => @is_waiting(candidate.group, board))
+    .map(candidate => Candidate { ..candidate, is_repeat: @is_repeat(candidate.group) })
   plan.choose(waiting, if @power is :fading(deadline) { deadline - now } else { forever })
 }
 
 fn Schedule.has_turn(self, group: Size) -> Bool {
   @attempts is some(attempts) and (attempts.get(group) else 0) < attempts_per_round
+}
+
+fn Schedule.is_waiting(self, group: Size, board: Dashboard) -> Bool {
+  @has_turn(group) or board.cells.any(cell => cell.group == group and @is_urgent(cell))
+}
+
+fn Schedule.is_urgent(self, cell: Cell) -> Bool {
+  @power is :fading(_)
+    and cell.item.essential
+    and cell.is_changed()
+    and cell.failed_saves < attempts_per_round
+}
+
+fn Schedule.is_repeat(self, group: Size) -> Bool { @served.has(group) and not @has_turn(group) }
+
+// An optional save or a repeat is picked only after the waiting essential groups have had a turn
+// each, so from there they start level again.
+fn Schedule.begin_save(edit self, candidate: Candidate) -> Action {
+  if candidate.is_repeat or not candidate.is_essential { @served.clear() }
+  if candidate.is_essential { @served.add(candidate.group) }
+  :save(candidate)
 }
 
 // The plan is made again before each save, with the time that's really left.
@@ -107,10 +134,21 @@ pub fn Schedule.next_action(
   is_marked: Bool,
   now: MonotonicTime,
 ) -> Action {
-  if @next_save(board, timings, now) is some(candidate) { return :save(candidate) }
+  // During a warning, nothing goes ahead of an essential change that hasn't failed three tries.
+  claim every cell in board.cells {
+    if @power is :fading(_)
+        and cell.item.essential
+        and cell.is_changed()
+        and cell.failed_saves < 3 {
+      result is :save(next) and next.is_essential
+    }
+  }
+
+  if @attempts is none and board.cells.any(cell => @is_urgent(cell)) { @begin_round(now) }
+  if @next_save(board, timings, now) is some(candidate) { return @begin_save(candidate) }
   if now >= @next_round {
     @begin_round(now)
-    if @next_save(board, timings, now) is some(candidate) { return :save(candidate) }
+    if @next_save(board, timings, now) is some(candidate) { return @begin_save(candidate) }
   }
 
   @attempts = none

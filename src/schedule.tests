@@ -17,7 +17,7 @@ fn Bench.next(edit self, is_marked: Bool = true) -> Action {
 
 fn Bench.finish(edit self, save: Candidate, took: Duration, succeeded: Bool) {
   @now += took
-  if succeeded { @board.confirm(save.group) }
+  if succeeded { @board.confirm(save.group) } else { @board.record_failure(save.group) }
   @schedule.record_save(save.group, succeeded)
 }
 
@@ -75,12 +75,36 @@ test "power that returns lifts the deadline, and the next warning starts over" {
   expect bench.save() == "odometer radio"
 }
 
-test "an odometer that keeps changing doesn't take the others' turns" {
+test "an odometer that changes again follows the other essential items, and not the optional ones" {
   var bench = warned()
   expect bench.save(count: 1, took: 1ms) == "odometer"
   bench.board.apply_line(`{"odometer": 2}`)
   bench.schedule.request_round()
-  expect bench.save(took: 1ms) == "fault_codes seat route radio odometer"
+  expect bench.save(took: 1ms) == "fault_codes odometer seat route radio"
+}
+
+test "essential items that keep changing take turns, even past the deadline" {
+  var bench = warned()
+  for value in 2..12 {
+    expect bench.save(count: 1) == if value % 2 == 0 { "odometer" } else { "fault_codes" }
+    bench.board.apply_line("\{\"odometer\": {value}, \"fault_codes\": {value}}")
+  }
+}
+
+test "essential changes that come during an optional save go by importance" {
+  var bench = warned()
+  expect bench.save(count: 2, took: 1ms) == "odometer fault_codes"
+  bench.board.apply_line(`{"odometer": 2}`)
+  expect bench.save(count: 2, took: 1ms) == "odometer seat"
+  bench.board.apply_line(`{"odometer": 3, "fault_codes": 3}`)
+  expect bench.save(took: 1ms) == "odometer fault_codes route radio"
+}
+
+test "a new essential value gets three tries of its own, and a repeated one doesn't" {
+  var bench = warned()
+  _ = bench.save(count: 6, took: 1ms, succeeded: false)
+  bench.board.apply_line(`{"odometer": 2, "fault_codes": 1}`)
+  expect bench.save(count: 4, took: 1ms, succeeded: false) == "odometer odometer odometer seat"
 }
 
 test "a failed save is tried three times before the next one" {
