@@ -306,3 +306,33 @@ test "an essential save that fails three times in a warning lets the optional on
     set_disk_fault(:ok)
   })
 }
+
+// Warns a saver whose odometer is related to a 5 MB route, and cuts the power after the window.
+fn with_long_route(window: Duration, check: fn(HostProcess)) {
+  faults = `{"name": "faults", "size": 64, "importance": 90, "essential": true}`
+  route = `{"name": "route", "size": 6000000, "importance": 1, "related": ["odometer"]}`
+  with_items("[{odometer_item}, {faults}, {route}]", () => {
+    slow_syncs_to_15ms()
+    line = `{"odometer": 100, "faults": ["P0420"], "route": "` + "x".repeat(5_000_000) + `"}`
+    saver = saver_with(line, "run car --window {window}")
+    saver.signal(:pwr)
+    wait(window)
+    power_loss()
+    check(saver)
+  })
+}
+
+test "fault codes go ahead of an odometer whose route doesn't fit" {
+  with_long_route(200ms, saver => {
+    expect story(saver) == "warning\nplan faults\nplan odometer=100 route\nsaved faults"
+    expect next_start() == ["older odometer", `current faults=["P0420"`, "older route"]
+  })
+}
+
+test "essential saves that all fit go by importance, whatever they carry" {
+  with_long_route(10s, saver => {
+    expect saves(saver) == ["odometer=100 route", "faults"]
+    expect next_start()
+      == ["current odometer=100", `current faults=["P0420"`, `current route="xxxxxxx`]
+  })
+}
