@@ -1,3 +1,4 @@
+import ./catalog { Item }
 import ./fixtures { new_dashboard }
 
 // A saver with a window of 100 ms, whose saves have been taking 24 ms and so are allowed 30.
@@ -154,5 +155,51 @@ test "in a warning, nothing goes ahead of an essential change until it's saved o
       :warning => _ = bench.schedule.warn(bench.now)
       :power_back => _ = bench.schedule.restore_power(bench.now)
     }
+  }
+}
+
+type Length = Int where 1 <= it <= 60
+
+// A group with a changed essential item, and perhaps a changed optional one.
+data Write { importance: u8, essential_bytes: Length, optional_bytes: Length? }
+
+fn board_with(writes: [Write]) -> Dashboard {
+  var items = List<Item>(), members = List<Text>()
+  for at, write in writes {
+    items.push(Item { name: "e{at}", size: 60, importance: write.importance, essential: true })
+    items.push(Item { name: "o{at}", size: 60, importance: 0, related: ["e{at}"] })
+    members.push("\"e{at}\": {"1".repeat(write.essential_bytes)}")
+    if write.optional_bytes is some(bytes) { members.push("\"o{at}\": {"1".repeat(bytes)}") }
+  }
+
+  var board = Dashboard.new(items, List.filled(items.size, ""))
+  board.apply_line("\{{members.join(", ")}}")
+  board
+}
+
+test "optional items never make a write of only essential ones miss the deadline" (
+  writes: [Write; 4],
+  window_ms: u8,
+) {
+  var timings = Timings.new()
+  timings.record(100_000, 100s)
+  (now, window) = (Clock.monotonic(), 1ms * window_ms)
+  var schedule = Schedule.new(window, 1m, now)
+  expect schedule.warn(now)
+  steps = schedule.steps(board_with(writes), timings, now)
+  expect steps.count(step => step.is_chosen) == writes.size
+
+  var spent = 0s, needed = 0s, done_at = 0s
+  for step in steps {
+    spent += step.candidate.cost
+    if writes[step.candidate.group / 2].optional_bytes is none {
+      needed += step.candidate.cost
+      done_at = spent
+    }
+  }
+
+  expect done_at <= max(window, needed)
+  if spent <= window {
+    expect steps.map(step => writes[step.candidate.group / 2].importance).reversed().is_sorted()
   }
 }
