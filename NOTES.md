@@ -1,9 +1,6 @@
 # Notes
 
 ## Open questions about the spec
-- **What if an essential item is related to an optional one?** Two rules meet here. Relations win:
-  if both have changed, they go in one write, which counts as essential. So a large optional item
-  shouldn't be related to an essential one.
 - **Is importance a rank, or a score to add up?** It's taken as a rank. Several lesser items never
   push out a more important one that fits.
 - **How long does the power last?** A signal can't say, so the operator does. A warning that follows
@@ -29,6 +26,9 @@
 - During a warning, an essential change doesn't wait for a round, even if that takes the whole
   window. Each new value is attempted until it's saved or has failed three tries. An essential group
   that has just had a turn lets the other waiting essential groups have theirs first.
+- Related changes go in one write, which is essential if any of them is. When the waiting essential
+  writes aren't all expected to fit in the time left, those that hold only essential items go first,
+  even if they've just had a turn, and then those that also carry optional ones. None is skipped.
 - A group ranks as its highest changed item. Of two that rank alike, the quicker goes first.
 - An estimate comes from the median of the last five small saves and of the last five large ones,
   plus a quarter.

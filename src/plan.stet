@@ -5,6 +5,7 @@ pub type Cost = Duration where it >= 0s
 pub data Candidate {
   group: Size,
   is_essential: Bool,
+  has_optional: Bool,
   is_repeat: Bool = false,  // it has just had a turn, and has changed again
   importance: u32,
   cost: Cost,
@@ -12,8 +13,10 @@ pub data Candidate {
 
 pub data Step { candidate: Candidate, is_chosen: Bool }
 
-fn outranks(a: Candidate, b: Candidate) -> Bool {
+// Time `is_short` if the essential groups aren't all expected to fit.
+fn outranks(a: Candidate, b: Candidate, is_short: Bool) -> Bool {
   if a.is_essential != b.is_essential { return a.is_essential }
+  if is_short and a.has_optional != b.has_optional { return b.has_optional }
   if a.is_repeat != b.is_repeat { return b.is_repeat }
   if a.importance != b.importance { return a.importance > b.importance }
   a.cost < b.cost
@@ -27,11 +30,15 @@ spec fn micros_spent(steps: [Step]) -> Int {
 pub fn choose(candidates: [Candidate], time_left: Duration) -> List<Step> {
   claim is_permutation(result.map(step => step.candidate), candidates)
 
-  // Essential groups come first. Within each kind repeats come last, and otherwise the more
-  // important groups come first.
+  // Essential groups come first. If they don't all fit, those with no optional item lead. Within
+  // each kind repeats come last, and otherwise the more important groups come first.
   claim every later in 0..result.size {
     every earlier in 0..later {
-      is_in_order(result[earlier].candidate, result[later].candidate)
+      is_in_order(
+        result[earlier].candidate,
+        result[later].candidate,
+        essentials_fit(candidates, time_left),
+      )
     }
   }
 
@@ -47,8 +54,10 @@ pub fn choose(candidates: [Candidate], time_left: Duration) -> List<Step> {
     micros_spent(result) <= time_left.micros()
   }
 
+  needed = candidates.sum(each => if each.is_essential { each.cost.micros() } else { 0 })
+  is_short = needed > time_left.micros()
   var ranked = copy candidates
-  ranked.sort_with(outranks)
+  ranked.sort_with((a, b) => outranks(a, b, is_short))
 
   var steps = List<Step>(), spent = 0
   for at, candidate in ranked {
@@ -62,9 +71,16 @@ pub fn choose(candidates: [Candidate], time_left: Duration) -> List<Step> {
   steps
 }
 
-spec fn is_in_order(first: Candidate, second: Candidate) -> Bool {
+spec fn essentials_fit(candidates: [Candidate], time_left: Duration) -> Bool {
+  candidates.sum(each => if each.is_essential { each.cost.micros() } else { 0 })
+    <= time_left.micros()
+}
+
+spec fn is_in_order(first: Candidate, second: Candidate, do_all_fit: Bool) -> Bool {
   if first.is_essential != second.is_essential {
     first.is_essential
+  } else if not do_all_fit and first.has_optional != second.has_optional {
+    second.has_optional
   } else if first.is_repeat != second.is_repeat {
     second.is_repeat
   } else {

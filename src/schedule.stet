@@ -106,8 +106,8 @@ fn Schedule.is_urgent(self, cell: Cell) -> Bool {
 
 fn Schedule.is_repeat(self, group: Size) -> Bool { @served.has(group) and not @has_turn(group) }
 
-// An optional save or a repeat is picked only after the waiting essential groups have had a turn
-// each, so from there they start level again.
+// An optional save or a repeat is picked only after the essential groups that it waits for have had
+// a turn each, so from there they start level again.
 fn Schedule.begin_save(edit self, candidate: Candidate) -> Action {
   if candidate.is_repeat or not candidate.is_essential { @served.clear() }
   if candidate.is_essential { @served.add(candidate.group) }
@@ -187,15 +187,19 @@ fn candidate_for(group: Size, board: Dashboard, timings: Timings) -> Candidate {
   claim result.group == group
   claim result.is_essential
     == board.cells.any(cell => cell.group == group and cell.is_changed() and cell.item.essential)
+  claim result.has_optional == board.cells.any(
+    cell => cell.group == group and cell.is_changed() and not cell.item.essential
+  )
 
-  var is_essential = false, importance = u32(0), bytes = 0
+  var is_essential = false, has_optional = false, importance = u32(0), bytes = 0
   for cell in board.cells {
     if cell.group == group and cell.unsaved is some(value) {
       is_essential = is_essential or cell.item.essential
+      has_optional = has_optional or not cell.item.essential
       importance = max(importance, cell.item.importance)
       bytes += value.size
     }
   }
 
-  Candidate { group, is_essential, importance, cost: timings.estimate(bytes) }
+  Candidate { group, is_essential, has_optional, importance, cost: timings.estimate(bytes) }
 }

@@ -101,6 +101,15 @@ test "essential changes that come during an optional save go by importance" {
   expect bench.save(took: 1ms) == "odometer fault_codes route radio"
 }
 
+test "fault codes that change again still go ahead of a trip, if both won't fit" {
+  var bench = warned()
+  expect bench.save(count: 1, took: 1ms) == "odometer"
+  (took, saved) = each((39ms, "odometer fault_codes"), (40ms, "fault_codes odometer"))
+  expect bench.save(count: 1, took: took) == "fault_codes"
+  bench.board.apply_line(`{"odometer": 2, "trip": 2, "fault_codes": 2}`)
+  expect bench.save(count: 2) == saved
+}
+
 test "a new essential value gets three tries of its own, and a repeated one doesn't" {
   var bench = warned()
   _ = bench.save(count: 6, took: 1ms, succeeded: false)
