@@ -32,7 +32,15 @@ type Event =
   | disk_recovers
 
 // `moments` has every item's value at the start, and after each line. An unset item is 0.
-type Trip { saver: HostProcess, moments: List<List<Int>> }
+type Trip {
+  saver: HostProcess,
+  restored: List<Reported>,
+  moments: List<List<Int>>,
+  lines: List<List<(Int, Int)>> = [],  // the items that each line named, with their values
+}
+
+// For each item, its last acknowledged value and all that were sent after it, in whichever trip.
+type Latest = List<List<Int>>
 
 data Reported { value: Int, is_current: Bool }
 
@@ -48,10 +56,10 @@ fn reported() -> List<Reported> {
 fn number(text: Str) -> Int { text.to_int() else panic("not a number: {text}") }
 
 fn Trip.start() -> Trip {
-  values = reported().map(item => item.value)
+  restored = reported()
   saver = start_command("run car --window 20ms --interval 150ms")
   wait(100ms)
-  Trip { saver, moments: [values] }
+  Trip { saver, restored, moments: [restored.map(item => item.value)] }
 }
 
 fn Trip.play(edit self, event: Event) {
@@ -71,6 +79,7 @@ fn Trip.send(edit self, changes: [(Int, Int)]) {
   var values = copy @moments[@moments.size - 1]
   for (at, value) in changes { values[at] = value }
   @moments.push(values)
+  @lines.push(changes)
   members = changes.map(((at, value)) => "\"{names[at]}\": {value}")
   @saver.type_text("\{{members.join(", ")}}\n")
 }
@@ -82,7 +91,7 @@ fn Trip.last_said(self, prefix: Str) -> Int {
   number(line.trim_prefix(prefix).cut(' ').0)
 }
 
-fn Trip.check_restart(self) {
+fn Trip.check_restart(self, edit latest: Latest) {
   found = reported()
   values = found.map(item => item.value)
   expect values[0] >= @last_said("saved odometer=")
@@ -90,11 +99,23 @@ fn Trip.check_restart(self) {
     expect @moments.any(moment => moment[first..first + 2] == values[first..first + 2])
   }
 
-  since_acknowledged = @moments[@last_said("acknowledged ")..]
+  acknowledged = @last_said("acknowledged ")
+  for index, line in @lines {
+    for (at, value) in line {
+      if index < acknowledged { latest[at].clear() }
+      latest[at].push(value)
+    }
+  }
+
+  since_acknowledged = @moments[acknowledged..]
   for at, item in found {
     if item.is_current {
       expect since_acknowledged.any(moment => moment[at] == item.value)
+      expect latest[at].has(item.value)
     }
+
+    is_named = @lines.any(line => line.any(change => change.0 == at))
+    if not is_named { expect item == @restored[at] }
   }
 }
 
@@ -105,13 +126,15 @@ fn with_car(scene: fn()) {
   })
 }
 
-test "the rules hold after any two trips" (
+test "the rules hold after any three trips" (
   first: List<(Event, Pause)>,
   second: List<(Event, Pause)>,
+  third: List<(Event, Pause)>,
   is_first_only_killed: Bool,
 ) {
   with_car(() => {
-    for at, events in [first, second] {
+    var latest: Latest = [[0], [0], [0], [0]]
+    for at, events in [first, second, third] {
       set_disk_fault(:slow(8ms), optional: true)
       var trip = Trip.start()
       for (event, pause) in events {
@@ -120,7 +143,7 @@ test "the rules hold after any two trips" (
       }
 
       if at == 0 and is_first_only_killed { kill() } else { power_loss() }
-      trip.check_restart()
+      trip.check_restart(edit latest)
     }
   })
 }
@@ -137,8 +160,9 @@ test "the rules hold whatever fails, from the start to the end of two warnings" 
       :adjust(2, 3),
       :warning,
     ]
+    restored = reported()
     trip = simulate(() => {
-      var begun = Trip { saver: start_command("run car"), moments: [[7, 7, 0, 0]] }
+      var begun = Trip { saver: start_command("run car"), restored, moments: [[7, 7, 0, 0]] }
       wait(100ms)
       for event in events {
         begun.play(event)
@@ -149,6 +173,7 @@ test "the rules hold whatever fails, from the start to the end of two warnings" 
     })
 
     power_loss()
-    trip.check_restart()
+    var latest: Latest = [[7], [7], [0], [0]]
+    trip.check_restart(edit latest)
   })
 }
