@@ -15,7 +15,8 @@
 3. Essential items are attempted before optional ones, however little time there is. During a
    warning, an optional save never begins while an essential change is waiting to be attempted.
 4. An item that hasn't changed isn't written.
-5. An item that's reported as current has the last value that the saver acknowledged, or a later one.
+5. An item that's reported as current has the last value that was acknowledged for it, or a later
+   one, however many starts ago that was.
 6. An optional item is left out only if recent write times say that it won't fit.
 7. If the power returns midway, nothing is lost, and the next warning works like the first.
 
@@ -33,6 +34,9 @@
 - An estimate comes from the median of the last five small saves and of the last five large ones,
   plus a quarter.
 - An item that goes back to its saved value is unchanged. Values are compared as JSON text.
+- An item that's restored as older stays older until an accepted line gives it a value. If that's
+  the restored value, it isn't written again, and keeps its time. Being older doesn't make an item
+  changed: it isn't planned or listed after `finished without`, and doesn't change the exit code.
 - A repeated warning doesn't move the deadline. A saver that's still alive a second after the
   deadline takes the power to be back.
 - An optional save that's under way gives way to a warning after at most 256 KB more.

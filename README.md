@@ -38,7 +38,7 @@ new values, which all change at one moment. While the power is steady, it saves 
 
 | It prints | Meaning |
 |-|-|
-| `current NAME TIME VALUE`, `older NAME TIME VALUE` | An item as restored, and when it was saved, or `unset`. An older one had a later value that was lost |
+| `current NAME TIME VALUE`, `older NAME TIME VALUE` | An item as restored, and when it was saved, or `unset`. An older one had a later value that was lost, and stays older until a line gives it a value |
 | `ready` | The report is over |
 | `acknowledged N` | The changes up to line N are either saved, or sure to be reported as older |
 | `refused N WHY` | Line N changed nothing |
@@ -54,7 +54,7 @@ It exits with 1 after an error or if a change couldn't be saved, and with 2 for 
   items of one related group to their spare places, with a checksummed index, and calls fdatasync.
   If any of it is torn, the index before it stands. Nothing is created or renamed during a warning.
 - **The index also says which items have unsaved changes.** It's written when an item first changes,
-  so the report holds even after a cut with no warning.
+  so the report holds even after a cut with no warning. Later runs keep the mark of a lost change.
 - **Every save is timed** (src/timings.stet), as are a few trial writes at the start. The plan
   (src/plan.stet) is made again before each save, with the time that's really left.
 

@@ -8,6 +8,7 @@ pub data Cell {
   group: Size,
   saved: Text,
   unsaved: Text? = none,
+  is_lost: Bool,  // an earlier run lost its latest value, and no line has given it one since
   failed_saves: Int = 0,  // since its live value last changed
 }
 
@@ -71,12 +72,17 @@ fn Cell.refusal(self, value: Str) -> Refusal? {
   if reading(value) < reading(@live()) { :would_fall(@item.name) } else { none }
 }
 
-pub fn Dashboard.new(items: [Item], saved: [Text]) -> Dashboard {
-  require saved.size == items.size
+pub fn Dashboard.new(items: [Item], saved: [Text], lost: [Bool]) -> Dashboard {
+  require saved.size == lost.size == items.size
 
   groups = catalog.groups(items)
-  cells =
-    List.filled_by(items.size, at => Cell { item: items[at], group: groups[at], saved: saved[at] })
+  cells = List.filled_by(items.size, at => Cell {
+    item: items[at],
+    group: groups[at],
+    saved: saved[at],
+    is_lost: lost[at],
+  })
+
   Dashboard { cells }
 }
 
@@ -109,6 +115,7 @@ fn Dashboard.apply(edit self, values: [Text?]) {
 
   for at, edit cell in @cells {
     if values[at] is some(value) {
+      cell.is_lost = false
       if value != cell.live() { cell.failed_saves = 0 }
       cell.unsaved = if value == cell.saved { none } else { value }
     }
@@ -117,6 +124,9 @@ fn Dashboard.apply(edit self, values: [Text?]) {
 
 // Says for each item whether it has changed since it was saved.
 pub fn Dashboard.changed(self) -> List<Bool> { @cells.map(cell => cell.is_changed()) }
+
+// Says for each item whether it has had a later value than its saved one, in this run or before.
+pub fn Dashboard.older(self) -> List<Bool> { @cells.map(cell => cell.is_changed() or cell.is_lost) }
 
 // Returns what has to be written to bring a group up to this moment.
 pub fn Dashboard.changes_in(self, group: Size) -> List<Change> {

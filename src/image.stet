@@ -69,13 +69,13 @@ pub fn Entry.spare_side(self) -> Side { 1 - @side }
 
 pub fn Index.side(self) -> Side { @sequence % 2 }
 
-// Returns the index that commits `changes`. Any other item that's `changed` is marked as older,
+// Returns the index that commits `changes`. Any other item that's `older` is marked as such,
 // so the report costs no write of its own.
-pub fn Index.after(self, changes: [Change], changed: [Bool], now: Moment) -> Index {
-  require changed.size == @entries.size
+pub fn Index.after(self, changes: [Change], older: [Bool], now: Moment) -> Index {
+  require older.size == @entries.size
   claim result.sequence > @sequence and result.side() != @side()
 
-  var entries = List.filled_by(changed.size, at => Entry { ..@entries[at], is_older: changed[at] })
+  var entries = List.filled_by(older.size, at => Entry { ..@entries[at], is_older: older[at] })
   for change in changes {
     entries[change.position] = entry_for(change.value, @entries[change.position].spare_side(), now)
   }

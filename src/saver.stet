@@ -42,8 +42,10 @@ fn Saver.start(folder: Path, window: Duration, interval: Duration) -> Saver {
   (opened, restored) = store.open(folder)
   for line in report.lines(restored) { say(line) }
   say("ready")
+  contents = restored.contents
+  lost = contents.entries.map(entry => entry.is_older)
   Saver {
-    board: Dashboard.new(restored.contents.items, restored.contents.values),
+    board: Dashboard.new(contents.items, contents.values, lost),
     schedule: Schedule.new(window, interval, Clock.monotonic()),
     store: opened,
   }
@@ -100,7 +102,7 @@ fn Saver.conclude_warning(edit self) {
   say(if left.is_empty() { "finished" } else { "finished without {left.join(" ")}" })
 }
 
-fn Saver.is_marked(self) -> Bool { @store.reports(@board.changed()) }
+fn Saver.is_marked(self) -> Bool { @store.reports(@board.older()) }
 
 fn Saver.is_all_saved(self) -> Bool { not @board.changed().has(true) and @is_marked() }
 
@@ -128,7 +130,7 @@ fn Saver.acknowledge(edit self) {
 }
 
 fn Saver.mark(edit self) {
-  _ = @store.commit([], @board.changed(), () => false) catch e {
+  _ = @store.commit([], @board.older(), () => false) catch e {
     say("failed to mark the changed items: {e}")
     @schedule.record_failed_mark(Clock.monotonic())
   }
@@ -139,7 +141,7 @@ fn Saver.save(edit self, candidate: Candidate) {
   label = @label(group)
   began = Clock.monotonic()
   planned_under = @schedule.power
-  outcome = @store.commit(@board.changes_in(group), @board.changed(), () => {
+  outcome = @store.commit(@board.changes_in(group), @board.older(), () => {
     follow_power(edit @schedule)
     @schedule.should_give_way(candidate, planned_under)
   }) catch e {

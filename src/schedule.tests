@@ -1,5 +1,5 @@
 import ./catalog { Item }
-import ./fixtures { new_dashboard }
+import ./fixtures { new_dashboard, unset_dashboard }
 
 // A saver with a window of 100 ms, whose saves have been taking 24 ms and so are allowed 30.
 type Bench { board: Dashboard, timings: Timings, schedule: Schedule, now: MonotonicTime }
@@ -181,7 +181,7 @@ fn board_with(writes: [Write]) -> Dashboard {
     if write.optional_bytes is some(bytes) { members.push("\"o{at}\": {"1".repeat(bytes)}") }
   }
 
-  var board = Dashboard.new(items, List.filled(items.size, ""))
+  var board = unset_dashboard(items)
   board.apply_line("\{{members.join(", ")}}")
   board
 }

@@ -65,20 +65,20 @@ fn Store.probe(edit self) {
   }
 }
 
-// Whether a start after a power cut would call just the `changed` items older. After a failure
+// Whether a start after a power cut would report just the `older` items as such. After a failure
 // nobody knows, since the failed save may have reached the disk.
-pub fn Store.reports(self, changed: [Bool]) -> Bool {
-  not @has_failed and @index.entries.map(entry => entry.is_older) == changed
+pub fn Store.reports(self, older: [Bool]) -> Bool {
+  not @has_failed and @index.entries.map(entry => entry.is_older) == older
 }
 
 pub type Outcome = saved | gave_way
 
-// Saves all of `changes` or none, and marks the other `changed` items as older. Between the pieces
+// Saves all of `changes` or none, and marks the other `older` items as such. Between the pieces
 // of a large save, it asks whether to drop it.
 pub fn Store.commit(
   edit self,
   changes: [Change],
-  changed: [Bool],
+  older: [Bool],
   should_give_way: fn() -> Bool,
 ) -> Outcome {
   // A save is confirmed only once everything that it wrote has been synced.
@@ -91,7 +91,7 @@ pub fn Store.commit(
   // A handle whose sync has failed takes no more writes.
   if @has_failed { @file = io.open_to_write(@path, create: false) }
 
-  next = @index.after(changes, changed, Clock.now())
+  next = @index.after(changes, older, Clock.now())
   outcome = @write(changes, next, should_give_way) catch e {
     @has_failed = true
     fail e
