@@ -1,13 +1,12 @@
 # Notes
 
 ## Open questions about the spec
-- **Is importance a rank, or a score to add up?** It's taken as a rank. Several lesser items never
-  push out a more important one that fits.
-- **How long does the power last?** A signal can't say, so the operator does. A warning that follows
-  a return of power is given the whole time again, though a real capacitor may not have recharged.
-- **Does it have to survive a disk that spoils synced data?** It's taken not to. Damage to the
-  latest save looks like a torn write, so the save before it is restored, with a `note` line in the
-  report, and that may have a lower odometer. If neither is whole, the saver refuses to start.
+- **May an essential item that keeps changing take the window from another essential one?** It's
+  taken not to: they take turns, whatever their importance. But when they don't all fit, one that
+  keeps changing can hold back a write that carries optional items until the warning is over.
+- **Should a routine write of an essential item and a large optional one give way to a warning?**
+  It counts as essential and is under way, so it's taken to finish. Other essential items wait for
+  it, and may miss the deadline.
 
 ## Rules that must always hold
 1. My odometer never comes back lower than the last value that was confirmed as saved.
@@ -20,16 +19,20 @@
 6. An optional item is left out only if recent write times say that it won't fit.
 7. If the power returns midway, nothing is lost, and the next warning works like the first.
 
+A disk that spoils synced data is outside these promises. Damage to the latest save looks like a
+torn write, so the save before it is restored, with a `note` line in the report. If neither is whole,
+the saver refuses to start.
+
 ## Other rules
 - Saving goes in rounds. Each group has one turn in a round, with three tries if the disk fails. An
   item that changes again after its turn waits for the next round, which during a warning follows at
   once.
 - During a warning, an essential change doesn't wait for a round, even if that takes the whole
-  window. Each new value is attempted until it's saved or has failed three tries. An essential group
-  that has just had a turn lets the other waiting essential groups have theirs first.
+  window. Each new value is attempted until it's saved or has failed three tries.
 - Related changes go in one write, which is essential if any of them is. When the waiting essential
   writes aren't all expected to fit in the time left, those that hold only essential items go first,
   even if they've just had a turn, and then those that also carry optional ones. None is skipped.
+- Importance is a rank. Several lesser items never push out a more important one that fits.
 - A group ranks as its highest changed item. Of two that rank alike, the quicker goes first.
 - An estimate comes from the median of the last five small saves and of the last five large ones,
   plus a quarter.
@@ -37,6 +40,7 @@
 - An item that's restored as older stays older until an accepted line gives it a value. If that's
   the restored value, it isn't written again, and keeps its time. Being older doesn't make an item
   changed: it isn't planned or listed after `finished without`, and doesn't change the exit code.
+- A warning that follows a return of power gets the whole window.
 - A repeated warning doesn't move the deadline. A saver that's still alive a second after the
   deadline takes the power to be back.
 - An optional save that's under way gives way to a warning after at most 256 KB more.

@@ -56,7 +56,8 @@ It exits with 1 after an error or if a change couldn't be saved, and with 2 for 
 - **The index also says which items have unsaved changes.** It's written when an item first changes,
   so the report holds even after a cut with no warning. Later runs keep the mark of a lost change.
 - **Every save is timed** (src/timings.stet), as are a few trial writes at the start. The plan
-  (src/plan.stet) is made again before each save, with the time that's really left.
+  (src/plan.stet) is made again before each save, with the time that's really left. So an essential
+  change that comes during a warning goes ahead of every optional save that hasn't begun.
 
 ## What's proved, and what's tested
 Proved:
@@ -65,17 +66,20 @@ Proved:
 - The values picked for a group's save include all of its changed items, and no unchanged item.
 - The store calls a save done only after a sync has succeeded that follows all of its writes.
 - While a changed essential item still has its turn in the round (see NOTES.md), the save that's
-  picked next is an essential one.
-- Given each group's rank and estimate, a plan puts essential groups first and then goes by
-  importance. It leaves a group out just when that's optional and doesn't fit after those ahead of
-  it, and a plan that's expected to overrun has no optional group.
+  picked next is an essential one. During a warning that also holds after its turn, until three
+  failed saves have been counted for it.
+- Given each group's rank and estimate, a plan puts essential groups first. If those don't all fit,
+  the ones with no optional change lead. Each kind goes by importance, except that groups which have
+  just had a turn follow the rest of their kind.
+- A plan leaves a group out just when that's optional and doesn't fit after those ahead of it, and
+  a plan that's expected to overrun has no optional group.
 
 Only tested:
 - What comes back after a power cut: the odometer is at least its last confirmed value, related
-  items are from one moment, and "current" is true. The whole program is run on a simulated machine
-  with kills, torn writes and failing syncs (src/power_cuts.tests).
-- Finding the groups and their importance, the estimates, and the loop that acts on signals and
-  plans, including returning power.
+  items are from one moment, and "current" is true, however many starts follow. The whole program is
+  run on a simulated machine with kills, torn writes and failing syncs (src/power_cuts.tests).
+- Finding the groups and their importance, the estimates, counting turns and failed saves, and the
+  loop that acts on input, signals and plans, including returning power.
 - Real signals, pipes and locks (test/run.sh). No real power was cut.
 
 It assumes a disk that keeps what it has synced, and whose torn writes stay inside their 4 KB blocks.

@@ -16,7 +16,7 @@ const outlast_delay = 1s
 
 pub type Power = steady | fading(deadline: MonotonicTime)
 
-// `mark` writes no value, only which items have changed.
+// `mark` writes no value, only which items are older.
 pub type Action = save(Candidate) | mark | wait(until: MonotonicTime)
 
 pub type Schedule {
@@ -126,7 +126,7 @@ fn Schedule.next_save(self, board: Dashboard, timings: Timings, now: MonotonicTi
   @steps(board, timings, now).first_where(step => step.is_chosen)?.candidate
 }
 
-// `is_marked` says whether the disk already knows which items have changed.
+// `is_marked` says whether the disk already knows which items are older.
 pub fn Schedule.next_action(
   edit self,
   board: Dashboard,
@@ -144,6 +144,7 @@ pub fn Schedule.next_action(
     }
   }
 
+  // Every save is part of a round, so an urgent change that comes between rounds begins one.
   if @attempts is none and board.cells.any(cell => @is_urgent(cell)) { @begin_round(now) }
   if @next_save(board, timings, now) is some(candidate) { return @begin_save(candidate) }
   if now >= @next_round {
