@@ -29,7 +29,18 @@ fn is_name(text: Str) -> Bool {
   not text.is_empty() and text.bytes.all(byte => byte.is_letter() or byte.is_digit() or byte == '_')
 }
 
+pub spec fn has_distinct_names(items: [Item]) -> Bool {
+  every later in 0..items.size {
+    every earlier in 0..later { items[earlier].name != items[later].name }
+  }
+}
+
 pub fn parse(source: [u8]) -> List<Item> {
+  claim if succeeds { has_distinct_names(result) }
+  claim if succeeds {
+    every item in result { item.counter or item.name != "odometer" }
+  }
+
   items = json.decode_strict<List<Item>>(source)
   var names = Set<Text>()
   for item in items {
@@ -47,14 +58,50 @@ pub fn parse(source: [u8]) -> List<Item> {
   items
 }
 
+// Whether each item has the same label as those that it lists as related.
+spec fn keeps_related_together(items: [Item], labels: [Size]) -> Bool {
+  labels.size == items.size
+    and every at, item in items { are_labeled(item.related, labels[at], items, labels) }
+}
+
+spec fn are_labeled(names: [Name], label: Size, items: [Item], labels: [Size]) -> Bool {
+  every at, item in items {
+    if names.has(item.name) { labels.get(at) == label }
+  }
+}
+
 // Returns each item's group, which is the position of the group's first item. Relations go both
 // ways and through other items, since "the same moment" does.
 pub fn groups(items: [Item]) -> List<Size> {
   claim result.size == items.size
+  claim if has_distinct_names(items) { keeps_related_together(items, result) }
+
+  // No group is larger than it has to be, so an essential save carries no unrelated item.
+  claim every labels: List<Size> {
+    if keeps_related_together(items, labels) {
+      every at, group in result { labels.get(group) == labels[at] }
+    }
+  }
 
   var leaders: List<Size> = List.filled_by(items.size, at => Size(at))
   for at, item in items {
-    for name in item.related {
+    invariant if has_distinct_names(items) {
+      every done in 0..at {
+        are_labeled(items[done].related, leaders[done], items, leaders)
+      }
+    }
+
+    for joined, name in item.related {
+      invariant if has_distinct_names(items) {
+        every done in 0..at {
+          are_labeled(items[done].related, leaders[done], items, leaders)
+        }
+      }
+
+      invariant if has_distinct_names(items) {
+        are_labeled(item.related[..joined], leaders[at], items, leaders)
+      }
+
       other = items.find_where(each => each.name == name) else panic("parse checks relations")
       (kept, merged) = (min(leaders[at], leaders[other]), max(leaders[at], leaders[other]))
       for edit leader in leaders {

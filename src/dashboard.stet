@@ -16,6 +16,14 @@ pub data Change { position: Size, value: Text }
 
 pub type Dashboard { pub readonly cells: List<Cell> }
   claim every cell in @cells { is_sound(cell) }
+  // Related items are always in one group.
+  claim if catalog.has_distinct_names(@cells.map(cell => cell.item)) {
+    every cell in @cells {
+      every other in @cells {
+        if cell.item.related.has(other.item.name) { cell.group == other.group }
+      }
+    }
+  }
   // No counter ever falls, in its saved value or its live one.
   claim every method {
     @cells.size == (old @cells).size
@@ -74,6 +82,11 @@ fn Cell.refusal(self, value: Str) -> Refusal? {
 
 pub fn Dashboard.new(items: [Item], saved: [Text], lost: [Bool]) -> Dashboard {
   require saved.size == lost.size == items.size
+  claim result.cells.map(cell => cell.item) == items
+  claim result.cells.map(cell => cell.group) == catalog.groups(items)
+  claim every at, cell in result.cells {
+    cell.saved == saved[at] and cell.is_lost == lost[at] and cell.unsaved is none
+  }
 
   groups = catalog.groups(items)
   cells = List.filled_by(items.size, at => Cell {
