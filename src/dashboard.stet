@@ -14,6 +14,13 @@ pub data Cell {
 
 pub data Change { position: Size, value: Text }
 
+// The positions rise, so no item has two changes.
+pub spec fn is_in_order(changes: [Change]) -> Bool {
+  every later in 0..changes.size {
+    every earlier in 0..later { changes[earlier].position < changes[later].position }
+  }
+}
+
 pub type Dashboard { pub readonly cells: List<Cell> }
   claim every cell in @cells { is_sound(cell) }
   // Related items are always in one group.
@@ -29,16 +36,33 @@ pub type Dashboard { pub readonly cells: List<Cell> }
     @cells.size == (old @cells).size
       and every at, cell in @cells { has_not_fallen((old @cells)[at], cell) }
   }
+  // Only a line changes an item's live value, or whether it's lost.
+  claim every method except [apply_line, apply] {
+    @cells.size == (old @cells).size and every at, cell in @cells {
+      cell.live() == (old @cells)[at].live() and cell.is_lost == (old @cells)[at].is_lost
+    }
+  }
+  // Only a confirmation changes what's taken as saved.
+  claim every method except [confirm] {
+    @cells.size == (old @cells).size
+      and every at, cell in @cells { cell.saved == (old @cells)[at].saved }
+  }
 
 spec fn has_not_fallen(was: Cell, now: Cell) -> Bool {
   now.item == was.item
+    and now.group == was.group
     and (not was.item.counter
       or (reading(was.saved) <= reading(now.saved) and reading(was.live()) <= reading(now.live())))
 }
 
-// What's waiting to be saved differs from what's saved, and wouldn't lower a counter.
+// What's waiting to be saved fits its item, differs from what's saved, and wouldn't lower a
+// counter.
 spec fn is_sound(cell: Cell) -> Bool {
-  if cell.unsaved is some(value) { is_progress(cell, value) } else { true }
+  if cell.unsaved is some(value) {
+    value.size <= cell.item.size and is_progress(cell, value)
+  } else {
+    true
+  }
 }
 
 spec fn is_progress(cell: Cell, value: Str) -> Bool {
@@ -100,7 +124,35 @@ pub fn Dashboard.new(items: [Item], saved: [Text], lost: [Bool]) -> Dashboard {
 }
 
 // Takes a line such as {"odometer": 1201, "trip": 34}, whose changes all happen at one moment.
-pub fn Dashboard.apply_line(edit self, line: [u8]) { @apply(@parse(line)) }
+pub fn Dashboard.apply_line(edit self, line: [u8]) {
+  claim if fails { identical(self, old self) }
+  claim if succeeds {
+    last Dashboard.parse(_, parsed) returned values
+      and parsed == line
+      and is_applied(values, old @cells, @cells)
+  }
+
+  @apply(@parse(line))
+}
+
+// A named item has its new value and is no longer lost. Any other item is just as it was.
+spec fn is_applied(values: [Text?], was: [Cell], now: [Cell]) -> Bool {
+  values.size == was.size == now.size and every at, cell in now {
+    if values[at] is some(value) {
+      cell.live() == value
+        and cell.saved == was[at].saved
+        and not cell.is_lost
+        and cell.failed_saves == if value == was[at].live() { was[at].failed_saves } else { 0 }
+    } else {
+      cell == was[at]
+    }
+  }
+}
+
+spec fn is_acceptable(cell: Cell, value: Str) -> Bool {
+  value.size <= cell.item.size
+    and (not cell.item.counter or (value.to_u64() is some(count) and count >= reading(cell.live())))
+}
 
 // Returns a value for each item, which is none if the line doesn't name it.
 fn Dashboard.parse(self, line: [u8]) -> List<Text?> {
@@ -121,6 +173,10 @@ fn Dashboard.apply(edit self, values: [Text?]) {
   claim if fails { identical(self, old self) }
   claim @cells.size == values.size
   claim every at, cell in @cells { cell.saved == (old @cells)[at].saved }
+  claim if succeeds { is_applied(values, old @cells, @cells) }
+  claim succeeds == every at, cell in old @cells {
+    if values[at] is some(value) { is_acceptable(cell, value) }
+  }
 
   for at, cell in @cells {
     if values[at] is some(value) and cell.refusal(value) is some(refusal) { fail refusal }
@@ -139,7 +195,12 @@ fn Dashboard.apply(edit self, values: [Text?]) {
 pub fn Dashboard.changed(self) -> List<Bool> { @cells.map(cell => cell.is_changed()) }
 
 // Says for each item whether it has had a later value than its saved one, in this run or before.
-pub fn Dashboard.older(self) -> List<Bool> { @cells.map(cell => cell.is_changed() or cell.is_lost) }
+pub fn Dashboard.older(self) -> List<Bool> {
+  claim result.size == @cells.size
+  claim every at, cell in @cells { result[at] == (cell.is_lost or cell.live() != cell.saved) }
+
+  @cells.map(cell => cell.is_changed() or cell.is_lost)
+}
 
 // Returns what has to be written to bring a group up to this moment.
 pub fn Dashboard.changes_in(self, group: Size) -> List<Change> {
@@ -147,6 +208,13 @@ pub fn Dashboard.changes_in(self, group: Size) -> List<Change> {
   claim every change in result {
     change.position < @cells.size and is_progress(@cells[change.position], change.value)
   }
+
+  // It has only this group's latest values, and each of them once.
+  claim every change in result {
+    @cells[change.position].group == group and @cells[change.position].unsaved == change.value
+  }
+
+  claim is_in_order(result)
 
   // No related item is left behind.
   claim every at, cell in @cells {
@@ -173,6 +241,11 @@ pub fn Dashboard.confirm(edit self, group: Size) {
     if cell.group == group { not cell.is_changed() }
   }
 
+  // The other groups' changes stay unsaved.
+  claim every at, cell in old @cells {
+    if cell.group != group { @cells[at] == cell }
+  }
+
   for edit cell in @cells {
     if cell.group == group and cell.unsaved.take() is some(value) { cell.saved = value }
   }
@@ -180,6 +253,13 @@ pub fn Dashboard.confirm(edit self, group: Size) {
 
 // Records that `changes_in(group)` couldn't be written.
 pub fn Dashboard.record_failure(edit self, group: Size) {
+  // Every change stays unsaved, and only this group uses up a try.
+  claim @cells.size == (old @cells).size
+  claim every at, cell in old @cells {
+    @cells[at].unsaved == cell.unsaved
+      and @cells[at].failed_saves == cell.failed_saves + if cell.group == group { 1 } else { 0 }
+  }
+
   for edit cell in @cells {
     if cell.group == group { cell.failed_saves += 1 }
   }

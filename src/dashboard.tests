@@ -40,3 +40,20 @@ test "a line with a mistake in it changes nothing" {
   expect board.apply_line(`{"odometer": 1, "trip": 12345678901234567}`) fails :too_large("trip")
   expect board == new_dashboard()
 }
+
+// The claims begin once a line has been parsed. These names are easily taken for one another.
+test "a line reaches just the items that it names" (values: [u8?; 4], is_reversed: Bool) {
+  items = ["trip_fuel", "trip", "Trip", "fuel"].map(name => Item { name, size: 20, importance: 1 })
+  var board = Dashboard.new(items, List.filled(4, "0"), List.filled(4, true))
+  var members = List<Text>()
+  for at, item in items {
+    if values[at] is some(value) { members.push("\"{item.name}\": \{\"trip\": {value}}") }
+  }
+
+  if is_reversed { members.reverse() }
+  board.apply_line("\{{members.join(", ")}}")
+  for at, cell in board.cells {
+    expect cell.live() == if values[at] is some(value) { "\{\"trip\":{value}}" } else { "0" }
+    expect cell.is_lost == (values[at] is none)
+  }
+}
