@@ -27,6 +27,10 @@ pub data Entry {
   is_older: Bool,  // the item has had a later value than this one
 }
 
+pub spec fn describes(entry: Entry, value: [u8]) -> Bool {
+  entry.length == value.size and entry.checksum == crc.crc64_of(0, value)
+}
+
 pub data Index { sequence: Size, entries: List<Entry> }
 Index is Bytes { is_saved = true }
 
@@ -43,13 +47,47 @@ Damaged is Shown {
 }
 
 pub data Pair { start: Size, side_bytes: Size }
-pub data Layout { indexes: Pair, values: List<Pair>, file_bytes: Size }
 
-pub fn Pair.offset(self, side: Side) -> Size { @start + side * @side_bytes }
+pub type Layout {
+  pub readonly indexes: Pair,
+  pub readonly values: List<Pair>,
+  pub readonly file_bytes: Size,
+}
+  // No two places share a block, and all of them are inside the file.
+  claim is_aligned(@indexes) and end_of(@indexes) <= @file_bytes
+  claim every pair in @values {
+    is_aligned(pair) and end_of(@indexes) <= pair.start and end_of(pair) <= @file_bytes
+  }
+  claim every later in 0..@values.size {
+    every earlier in 0..later { end_of(@values[earlier]) <= @values[later].start }
+  }
+
+spec fn is_aligned(pair: Pair) -> Bool { pair.start % 4096 == 0 and pair.side_bytes % 4096 == 0 }
+
+spec fn end_of(pair: Pair) -> Int { pair.start + 2 * pair.side_bytes }
+
+pub spec fn start_of(pair: Pair, side: Int) -> Int {
+  if side == 0 { pair.start } else { pair.start + pair.side_bytes }
+}
+
+pub spec fn has_room_for(layout: Layout, items: [Item]) -> Bool {
+  layout.values.size == items.size
+    and every at, item in items { item.size <= layout.values[at].side_bytes }
+}
+
+pub fn Pair.offset(self, side: Side) -> Size {
+  claim result == start_of(self, side)
+
+  @start + side * @side_bytes
+}
 
 fn Pair.end(self) -> Size { @start + 2 * @side_bytes }
 
 fn Layout.new(items: [Item], header_bytes: Size) -> Layout {
+  claim header_bytes <= result.indexes.start
+  claim result.indexes.side_bytes >= (items.size + 1) * max_entry_bytes
+  claim has_room_for(result, items)
+
   indexes = Pair {
     start: header_bytes.round_up(block_bytes),
     side_bytes: ((items.size + 1) * max_entry_bytes).round_up(block_bytes),
@@ -74,6 +112,25 @@ pub fn Index.side(self) -> Side { @sequence % 2 }
 pub fn Index.after(self, changes: [Change], older: [Bool], now: Moment) -> Index {
   require older.size == @entries.size
   claim result.sequence > @sequence and result.side() != @side()
+  claim result.entries.size == @entries.size
+
+  // Each changed item moves to its other side, and is current.
+  claim if dashboard.is_in_order(changes) {
+    every change in changes {
+      result.entries.get(change.position) is some(entry)
+        and entry.side != @entries[change.position].side
+        and describes(entry, change.value)
+        and entry.saved_at == now
+        and not entry.is_older
+    }
+  }
+
+  // Any other item keeps its side, its value and its time, and has the mark that it's given.
+  claim every at, entry in @entries {
+    if not changes.any(change => change.position == at) {
+      result.entries[at] == Entry { ..entry, is_older: older[at] }
+    }
+  }
 
   var entries = List.filled_by(older.size, at => Entry { ..@entries[at], is_older: older[at] })
   for change in changes {
