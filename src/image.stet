@@ -62,7 +62,9 @@ pub type Layout {
     every earlier in 0..later { end_of(@values[earlier]) <= @values[later].start }
   }
 
-spec fn is_aligned(pair: Pair) -> Bool { pair.start % 4096 == 0 and pair.side_bytes % 4096 == 0 }
+spec fn is_aligned(pair: Pair) -> Bool {
+  pair.start % 4096 == 0 and pair.side_bytes % 4096 == 0 and pair.side_bytes > 0
+}
 
 spec fn end_of(pair: Pair) -> Int { pair.start + 2 * pair.side_bytes }
 
@@ -112,25 +114,8 @@ pub fn Index.side(self) -> Side { @sequence % 2 }
 pub fn Index.after(self, changes: [Change], older: [Bool], now: Moment) -> Index {
   require older.size == @entries.size
   claim result.sequence > @sequence and result.side() != @side()
-  claim result.entries.size == @entries.size
-
-  // Each changed item moves to its other side, and is current.
-  claim if dashboard.is_in_order(changes) {
-    every change in changes {
-      result.entries.get(change.position) is some(entry)
-        and entry.side != @entries[change.position].side
-        and describes(entry, change.value)
-        and entry.saved_at == now
-        and not entry.is_older
-    }
-  }
-
-  // Any other item keeps its side, its value and its time, and has the mark that it's given.
-  claim every at, entry in @entries {
-    if not changes.any(change => change.position == at) {
-      result.entries[at] == Entry { ..entry, is_older: older[at] }
-    }
-  }
+  claim if dashboard.is_in_order(changes) { follows(result, self, changes, older) }
+  claim every change in changes { result.entries.get(change.position)?.saved_at == now }
 
   var entries = List.filled_by(older.size, at => Entry { ..@entries[at], is_older: older[at] })
   for change in changes {
@@ -138,6 +123,38 @@ pub fn Index.after(self, changes: [Change], older: [Bool], now: Moment) -> Index
   }
 
   Index { sequence: @sequence + 1, entries }
+}
+
+pub spec fn follows(next: Index, index: Index, changes: [Change], older: [Bool]) -> Bool {
+  // Each changed item moves to its other side, and is current.
+  are_moved = every change in changes {
+    next.entries.get(change.position) is some(entry)
+      and index.entries.get(change.position) is some(was)
+      and entry.side != was.side
+      and describes(entry, change.value)
+      and not entry.is_older
+  }
+
+  // Any other item keeps its side, its value and its time, and has the mark that it's given.
+  are_kept = older.size == index.entries.size == next.entries.size
+    and every at, was in index.entries {
+      if not changes.any(change => change.position == at) {
+        next.entries[at] == Entry { ..was, is_older: older[at] }
+      }
+    }
+
+  next.sequence == index.sequence + 1 and are_moved and are_kept
+}
+
+// Whether the `size` bytes from `at` are all in one place that `index` makes no use of.
+pub spec fn is_spare(layout: Layout, index: Index, at: Int, size: Int) -> Bool {
+  is_inside(layout.indexes, 1 - index.sequence % 2, at, size) or any item, entry in index.entries {
+    layout.values.get(item) is some(pair) and is_inside(pair, 1 - entry.side, at, size)
+  }
+}
+
+spec fn is_inside(pair: Pair, side: Int, at: Int, size: Int) -> Bool {
+  start_of(pair, side) <= at and at + size <= start_of(pair, side) + pair.side_bytes
 }
 
 fn entry_for(value: Str, side: Side, saved_at: Moment?) -> Entry {
@@ -170,6 +187,8 @@ pub fn Contents.unset(items: [Item]) -> Contents {
 pub data Image { file: List<u8>, layout: Layout, index: Index }
 
 pub fn Image.new(contents: Contents) -> Image {
+  claim has_room_for(result.layout, contents.items) and result.index.entries == contents.entries
+
   var file = frame(bytes.encode(Header { items: contents.items }))
   layout = Layout.new(contents.items, file.size)
   entries = contents.entries

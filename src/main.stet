@@ -22,6 +22,9 @@ type Positive = Duration where it > 0s, "must be more than 0"
 Command is cli.Cli
 Settings is cli.Cli { window as "--window TIME", interval as "--interval TIME" }
 
+// Only these change a file, and each has claims about what it may write.
+claim never uses files except [files.read, io.lock, store.create, store.open, store.Store.commit]
+
 fn perform(command: Command) -> u8 {
   match command {
     :init(folder, items) => store.create(folder.path(), catalog.parse(io.read(items.path())))

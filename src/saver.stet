@@ -2,6 +2,7 @@
 import sockets
 import tasks
 import ./dashboard { Dashboard }
+import ./image
 import ./inbox { Ending }
 import ./outbox { say }
 import ./plan { Candidate }
@@ -19,6 +20,7 @@ type Saver {
   explained: Power = :steady,  // the last warning whose plan was printed
   concluded: Power = :steady,  // the last warning whose result was printed
 }
+  claim image.has_room_for(@store.layout, @board.cells.map(cell => cell.item))
 
 // Runs until it's told to stop. Returns whether all of the input was read and saved.
 pub fn run(folder: Path, window: Duration, interval: Duration) -> Bool {

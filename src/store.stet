@@ -14,6 +14,8 @@ fn state_path(folder: Path) -> Path { "{folder}/state" }
 
 // Never replaces a state file, since that would reset the odometer.
 pub fn create(folder: Path, items: [Item]) {
+  claim never uses files except [io.make_folders, io.save_new]
+
   io.make_folders(folder)
   io.save_new(state_path(folder), Image.new(Contents.unset(items)).file)
 }
@@ -28,13 +30,16 @@ pub type Store {
   path: Path,
   lock: io.Lock,
   file: io.File,
-  layout: Layout,
-  index: Index,
+  pub readonly layout: Layout,
+  pub readonly index: Index,
   has_failed: Bool = false,
   pub readonly timings: Timings = Timings.new(),
 }
 
 pub fn open(folder: Path) -> (Store, Restored) {
+  claim if succeeds { image.has_room_for(result.0.layout, result.1.contents.items) }
+  claim never uses files except [files.read, io.lock, io.save, io.open_to_write, Store.probe]
+
   lock = io.lock("{folder}/", lock_wait)
   path = state_path(folder)
   restored = image.restore(io.read(path))
@@ -52,6 +57,12 @@ pub fn open(folder: Path) -> (Store, Restored) {
 
 // Times some writes to a spare side, so that even the first warning has measurements to go by.
 fn Store.probe(edit self) {
+  claim before io.File.write_at(_, at, data) {
+    image.is_spare(old @layout, old @index, at, data.size)
+  }
+
+  claim never uses files except [io.File.write_at, Disk.sync_yielding]
+
   largest = @layout.values.find_max_by(pair => pair.side_bytes) else return
   pair = @layout.values[largest]
   for size in [1, min(pair.side_bytes, piece_bytes)] {
@@ -81,6 +92,18 @@ pub fn Store.commit(
   older: [Bool],
   should_give_way: fn() -> Bool,
 ) -> Outcome {
+  proved require dashboard.is_in_order(changes)
+  proved require every change in changes {
+    @layout.values.get(change.position) is some(pair) and change.value.size <= pair.side_bytes
+  }
+
+  // No write touches what the last confirmed save is made of.
+  claim before io.File.write_at(_, at, data) {
+    image.is_spare(old @layout, old @index, at, data.size)
+  }
+
+  claim never uses files except [io.open_to_write, io.File.write_at, Disk.sync_yielding]
+
   // A save is confirmed only once everything that it wrote has been synced.
   claim if succeeds and result is :saved {
     after io.File.write_at returned _ { Disk.sync_yielding returned :done }
@@ -124,7 +147,9 @@ fn Store.write(self, changes: [Change], next: Index, should_give_way: fn() -> Bo
     }
   }
 
-  @file.write_at(@layout.indexes.offset(next.side()), next.encode())
+  encoded = next.encode()
+  if encoded.size > @layout.indexes.side_bytes { panic("the largest index fits its place") }
+  @file.write_at(@layout.indexes.offset(next.side()), encoded)
   sync_data(@file)
   :saved
 }
