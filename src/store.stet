@@ -104,6 +104,37 @@ pub fn Store.commit(
 
   claim never uses files except [io.open_to_write, io.File.write_at, Disk.sync_yielding]
 
+  // Nothing is written but the changed values and the next index, each in its own place.
+  claim before io.File.write_at(_, at, data) {
+    changes.any(change => is_piece_of(change.value, spare_start(old self, change), at, data))
+      or (last Index.encode returned encoded
+        and data == encoded
+        and at == image.start_of((old @layout).indexes, 1 - (old @index).sequence % 2))
+  }
+
+  // A confirmed save has written all of those.
+  claim if succeeds and result is :saved {
+    every change in changes {
+      every offset in 0..change.value.size { is_written(spare_start(old self, change) + offset) }
+    }
+  } except [should_give_way]
+
+  claim if succeeds and result is :saved {
+    last Index.encode(index) returned encoded
+      and index == @index
+      and last io.File.write_at(_, at, data) returned _
+      and data == encoded
+      and at == image.start_of(@layout.indexes, @index.sequence % 2)
+  } except [should_give_way]
+
+  // The index moves on just when a save is confirmed.
+  claim @layout == old @layout
+  claim if succeeds and result is :saved {
+    image.follows(@index, old @index, changes, older) and not @has_failed
+  } else {
+    @index == old @index and @has_failed == (fails or old @has_failed)
+  }
+
   // A save is confirmed only once everything that it wrote has been synced.
   claim if succeeds and result is :saved {
     after io.File.write_at returned _ { Disk.sync_yielding returned :done }
@@ -126,6 +157,22 @@ pub fn Store.commit(
   }
 
   outcome
+}
+
+spec fn spare_start(store: Store, change: Change) -> Int {
+  pair = store.layout.values.get(change.position) else return 0
+  entry = store.index.entries.get(change.position) else return 0
+  image.start_of(pair, 1 - entry.side)
+}
+
+spec fn is_piece_of(value: [u8], start: Int, at: Int, data: [u8]) -> Bool {
+  start <= at
+    and at + data.size <= start + value.size
+    and data == value[at - start..at - start + data.size]
+}
+
+spec fn is_written(offset: Int) -> Bool {
+  any io.File.write_at(_, at, data) returned _ { at <= offset < at + data.size }
 }
 
 fn Store.write(self, changes: [Change], next: Index, should_give_way: fn() -> Bool) -> Outcome {
