@@ -10,6 +10,8 @@ import crc
 import ./catalog { Item }
 import ./dashboard { Change }
 
+part image_cuts
+
 const block_bytes = 4096
 const frame_head_bytes = 12  // a checksum and a length
 const max_entry_bytes = 64
@@ -168,8 +170,20 @@ fn frame(payload: [u8]) -> List<u8> {
   concat([crc.crc64(0, checked).be_bytes(), checked])
 }
 
+spec fn payload_at(file: [u8], at: Int) -> [u8]? {
+  if at < 0 or at + 12 > file.size { return none }
+  end = at + 12 + big_endian(file[at + 8..at + 12])
+  if end > file.size or big_endian(file[at..at + 8]) != crc.crc64_of(0, file[at + 8..end]) {
+    return none
+  }
+
+  file[at + 12..end]
+}
+
 // Returns the payload of the frame that starts at `at`, if it's whole.
 fn unframe(file: [u8], at: Size) -> [u8]? {
+  claim result == payload_at(file, at)
+
   length = try file.be32(at + 8)
   checked = try file.slice(at + 8, at + frame_head_bytes + length)
   if file.be64(at) == crc.crc64(0, checked) { checked[4..] } else { none }
@@ -208,6 +222,19 @@ pub fn Image.new(contents: Contents) -> Image {
 
 // Returns the latest state that was written in full.
 pub fn restore(file: [u8]) -> Restored {
+  // If either side has a whole save, what comes back is a whole save that's no earlier.
+  claim every layout: Layout {
+    every side: Side {
+      if has_layout(file, layout) and read_side(file, layout, side) is some((index, values)) {
+        succeeds
+          and (is_from(result, index, values)
+            or (read_side(file, layout, 1 - side) is some((other, other_values))
+              and other.sequence >= index.sequence
+              and is_from(result, other, other_values)))
+      }
+    }
+  }
+
   payload = unframe(file, 0) else fail Damaged {}
   header = bytes.try_decode<Header>(payload) else fail Damaged {}
   layout = Layout.new(header.items, frame_head_bytes + payload.size)
@@ -221,7 +248,42 @@ pub fn restore(file: [u8]) -> Restored {
   }
 }
 
+spec fn is_from(restored: Restored, index: Index, values: [Text]) -> Bool {
+  restored.contents.entries == index.entries and restored.contents.values == values
+}
+
+spec fn has_layout(file: [u8], layout: Layout) -> Bool {
+  payload_at(file, 0) is some(payload)
+    and frame_head_bytes + payload.size <= layout.indexes.start
+    and bytes.try_decode<Header>(payload) is some(header)
+    and Layout.new(header.items, frame_head_bytes + payload.size) returns _
+    and Layout.new(header.items, frame_head_bytes + payload.size) == layout
+    and file.size == layout.file_bytes
+}
+
+// Whether `index` is on that side of the file, and each of the `values` is where it says.
+spec fn is_whole(file: [u8], layout: Layout, side: Side, index: Index, values: [Text]) -> Bool {
+  payload_at(file, start_of(layout.indexes, side)) is some(payload)
+    and bytes.try_decode<Index>(payload) == index
+    and has_values(file, layout, index, values)
+}
+
+spec fn has_values(file: [u8], layout: Layout, index: Index, values: [Text]) -> Bool {
+  values.size == index.entries.size == layout.values.size and every at, entry in index.entries {
+    describes(entry, values[at])
+      and appears_at(file, values[at], start_of(layout.values[at], entry.side))
+  }
+}
+
 fn read_side(file: [u8], layout: Layout, side: Side) -> (Index, List<Text>)? {
+  // A save is read just when all of it is there.
+  claim if result is some((index, values)) { is_whole(file, layout, side, index, values) }
+  claim every index: Index {
+    every values: List<Text> {
+      if is_whole(file, layout, side, index, values) { result == (index, values) }
+    }
+  }
+
   index = try bytes.try_decode<Index>(try unframe(file, layout.indexes.offset(side)))
   if index.entries.size != layout.values.size { return none }
 

@@ -1,0 +1,55 @@
+// What a start finds in the file, if a save was cut short or was finished. The claims on
+// `Store.commit` say that it makes the writes which these lemmas suppose.
+part of image
+
+// The file has a save in full, and no part of that runs over its place.
+spec fn holds(file: [u8], layout: Layout, index: Index, values: [Text]) -> Bool {
+  has_layout(file, layout)
+    and is_whole(file, layout, index.side(), index, values)
+    and payload_at(file, start_of(layout.indexes, index.side())) is some(payload)
+    and frame_head_bytes + payload.size <= layout.indexes.side_bytes
+    and every at, value in values { value.size <= layout.values[at].side_bytes }
+}
+
+spec fn differs_only_in_spares(file: [u8], was: [u8], layout: Layout, index: Index) -> Bool {
+  file.size == was.size
+    and every at, byte in file { byte == was[at] or is_spare(layout, index, at, 1) }
+}
+
+// Whatever a cut leaves in the spare places, a start restores the confirmed save, unless the other
+// side has a whole one that's no earlier.
+pub proof fn confirmed_save_stands(
+  was: [u8],
+  file: [u8],
+  layout: Layout,
+  index: Index,
+  values: [Text],
+) {
+  require holds(was, layout, index, values), differs_only_in_spares(file, was, layout, index)
+  require file.size <= Size.max_items()
+  claim holds(file, layout, index, values)
+  claim if restore(file) returns restored {
+    is_from(restored, index, values)
+      or (read_side(file, layout, 1 - index.side()) is some((later, later_values))
+        and later.sequence >= index.sequence
+        and is_from(restored, later, later_values))
+  }
+
+  spares_are_apart(was, file, layout, index, values)
+  prove read_side(file, layout, index.side()) is some((found, found_values))
+    and found == index
+    and found_values == values
+}
+
+proof fn spares_are_apart(was: [u8], file: [u8], layout: Layout, index: Index, values: [Text]) {
+  require holds(was, layout, index, values), differs_only_in_spares(file, was, layout, index)
+  claim holds(file, layout, index, values)
+
+  prove file[..layout.indexes.start] == was[..layout.indexes.start]
+  prove payload_at(file, 0) == payload_at(was, 0)
+
+  start = start_of(layout.indexes, index.side())
+  prove every at in start..start + layout.indexes.side_bytes { file[at] == was[at] }
+  prove payload_at(file, start) == payload_at(was, start)
+  prove has_values(file, layout, index, values)
+}
