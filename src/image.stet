@@ -163,9 +163,21 @@ fn entry_for(value: Str, side: Side, saved_at: Moment?) -> Entry {
   Entry { side, length: value.size, checksum: crc.crc64(0, value), saved_at, is_older: false }
 }
 
-pub fn Index.encode(self) -> List<u8> { frame(bytes.encode(self)) }
+pub fn Index.encode(self) -> List<u8> {
+  claim encodes(result, self)
+
+  frame(bytes.encode(self))
+}
+
+spec fn encodes(framed: [u8], index: Index) -> Bool {
+  payload_at(framed, 0) is some(payload)
+    and framed.size == frame_head_bytes + payload.size
+    and bytes.try_decode<Index>(payload) == index
+}
 
 fn frame(payload: [u8]) -> List<u8> {
+  claim payload_at(result, 0) == payload and result.size == frame_head_bytes + payload.size
+
   checked = concat([u32(payload.size).be_bytes(), payload])
   concat([crc.crc64(0, checked).be_bytes(), checked])
 }

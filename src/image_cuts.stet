@@ -41,6 +41,56 @@ pub proof fn confirmed_save_stands(
     and found_values == values
 }
 
+// Once all of a save's writes are in the file, a start restores that save: each changed item has
+// its new value, and the others have the ones that they had.
+pub proof fn finished_save_comes_back(
+  was: [u8],
+  file: [u8],
+  layout: Layout,
+  index: Index,
+  values: [Text],
+  changes: [Change],
+  older: [Bool],
+  next: Index,
+  encoded: [u8],
+  next_values: [Text],
+) {
+  require holds(was, layout, index, values), differs_only_in_spares(file, was, layout, index)
+  require file.size <= Size.max_items()
+  require follows(next, index, changes, older), encodes(encoded, next)
+  require is_stored(file, encoded, layout.indexes, next.side())
+  require next_values.size == values.size
+  require every change in changes {
+    is_stored(
+      file,
+      change.value,
+      layout.values[change.position],
+      1 - index.entries[change.position].side,
+    ) and next_values[change.position] == change.value
+  }
+
+  require every at, value in values {
+    if not changes.any(change => change.position == at) { next_values[at] == value }
+  }
+
+  claim holds(file, layout, next, next_values)
+  claim if restore(file) returns restored { is_from(restored, next, next_values) }
+
+  spares_are_apart(was, file, layout, index, values)
+  prove payload_at(file, start_of(layout.indexes, next.side())) == payload_at(encoded, 0)
+  prove has_values(file, layout, next, next_values)
+  prove read_side(file, layout, index.side()) is some((found, found_values))
+    and found == index
+    and found_values == values
+  prove read_side(file, layout, next.side()) is some((found, found_values))
+    and found == next
+    and found_values == next_values
+}
+
+spec fn is_stored(file: [u8], data: [u8], pair: Pair, side: Int) -> Bool {
+  data.size <= pair.side_bytes and appears_at(file, data, start_of(pair, side))
+}
+
 proof fn spares_are_apart(was: [u8], file: [u8], layout: Layout, index: Index, values: [Text]) {
   require holds(was, layout, index, values), differs_only_in_spares(file, was, layout, index)
   claim holds(file, layout, index, values)
