@@ -40,6 +40,12 @@ Index is Bytes { is_saved = true }
 pub data Contents { items: List<Item>, entries: List<Entry>, values: List<Text> }
   where items.size == entries.size == values.size
 
+spec fn is_consistent(contents: Contents) -> Bool {
+  every at, value in contents.values {
+    describes(contents.entries[at], value) and value.size <= contents.items[at].size
+  }
+}
+
 pub data Restored { contents: Contents, has_broken_write: Bool }
 
 pub data Damaged {}
@@ -63,6 +69,7 @@ pub type Layout {
   claim every later in 0..@values.size {
     every earlier in 0..later { end_of(@values[earlier]) <= @values[later].start }
   }
+  claim @indexes.side_bytes >= (@values.size + 1) * max_entry_bytes
 
 spec fn is_aligned(pair: Pair) -> Bool {
   pair.start % 4096 == 0 and pair.side_bytes % 4096 == 0 and pair.side_bytes > 0
@@ -89,7 +96,6 @@ fn Pair.end(self) -> Size { @start + 2 * @side_bytes }
 
 fn Layout.new(items: [Item], header_bytes: Size) -> Layout {
   claim header_bytes <= result.indexes.start
-  claim result.indexes.side_bytes >= (items.size + 1) * max_entry_bytes
   claim has_room_for(result, items)
 
   indexes = Pair {
@@ -166,7 +172,9 @@ fn entry_for(value: Str, side: Side, saved_at: Moment?) -> Entry {
 pub fn Index.encode(self) -> List<u8> {
   claim encodes(result, self)
 
-  frame(bytes.encode(self))
+  encoded = frame(bytes.encode(self))
+  if encoded.size > (@entries.size + 1) * max_entry_bytes { panic("an index fits its place") }
+  encoded
 }
 
 spec fn encodes(framed: [u8], index: Index) -> Bool {
@@ -214,21 +222,47 @@ pub data Image { file: List<u8>, layout: Layout, index: Index }
 
 pub fn Image.new(contents: Contents) -> Image {
   claim has_room_for(result.layout, contents.items) and result.index.entries == contents.entries
+  claim if is_consistent(contents) {
+    holds(result.file, result.layout, result.index, contents.values)
+  }
 
   var file = frame(bytes.encode(Header { items: contents.items }))
   layout = Layout.new(contents.items, file.size)
   entries = contents.entries
+  spec header = file
   for sequence in 0..2 {
+    invariant header.is_prefix_of(file)
+      and file.size <= layout.indexes.start + sequence * layout.indexes.side_bytes
+    invariant if sequence == 2 {
+      start_of(layout.indexes, 1) <= file.size
+        and encodes(file[start_of(layout.indexes, 1)..], Index { sequence: 1, entries })
+    }
+
     file.grow_to(layout.indexes.offset(sequence), 0)
     file.extend(Index { sequence, entries: copy entries }.encode())
   }
 
+  spec head = file
   for at, value in contents.values {
+    invariant head.is_prefix_of(file)
+    invariant if is_consistent(contents) {
+      file.size <= layout.file_bytes
+        and every later in at..layout.values.size { file.size <= layout.values[later].start }
+    }
+
+    invariant if is_consistent(contents) {
+      every done in 0..at {
+        is_stored(file, contents.values[done], layout.values[done], entries[done].side)
+      }
+    }
+
     file.grow_to(layout.values[at].offset(entries[at].side), 0)
     file.extend(value)
   }
 
   file.grow_to(layout.file_bytes, 0)
+  proof frame_reads_anywhere(file, header, 0)
+  proof frame_reads_anywhere(file, head[start_of(layout.indexes, 1)..], start_of(layout.indexes, 1))
   Image { file, layout, index: Index { sequence: 1, entries } }
 }
 

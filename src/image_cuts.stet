@@ -103,3 +103,8 @@ proof fn spares_are_apart(was: [u8], file: [u8], layout: Layout, index: Index, v
   prove payload_at(file, start) == payload_at(was, start)
   prove has_values(file, layout, index, values)
 }
+
+proof fn frame_reads_anywhere(file: [u8], framed: [u8], at: Int) {
+  require appears_at(file, framed, at), payload_at(framed, 0) is not none
+  claim payload_at(file, at) == payload_at(framed, 0)
+}

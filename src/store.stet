@@ -35,6 +35,7 @@ pub type Store {
   has_failed: Bool = false,
   pub readonly timings: Timings = Timings.new(),
 }
+  claim @index.entries.size == @layout.values.size
 
 pub fn open(folder: Path) -> (Store, Restored) {
   claim if succeeds { image.has_room_for(result.0.layout, result.1.contents.items) }
@@ -194,9 +195,7 @@ fn Store.write(self, changes: [Change], next: Index, should_give_way: fn() -> Bo
     }
   }
 
-  encoded = next.encode()
-  if encoded.size > @layout.indexes.side_bytes { panic("the largest index fits its place") }
-  @file.write_at(@layout.indexes.offset(next.side()), encoded)
+  @file.write_at(@layout.indexes.offset(next.side()), next.encode())
   sync_data(@file)
   :saved
 }
