@@ -23,6 +23,7 @@ pub spec fn is_in_order(changes: [Change]) -> Bool {
 
 pub type Dashboard { pub readonly cells: List<Cell> }
   claim every cell in @cells { is_sound(cell) }
+  claim every cell in @cells { not (cell.is_lost and cell.is_changed()) }
   // Related items are always in one group.
   claim if catalog.has_distinct_names(@cells.map(cell => cell.item)) {
     every cell in @cells {

@@ -40,7 +40,7 @@ Index is Bytes { is_saved = true }
 pub data Contents { items: List<Item>, entries: List<Entry>, values: List<Text> }
   where items.size == entries.size == values.size
 
-spec fn is_consistent(contents: Contents) -> Bool {
+pub spec fn is_consistent(contents: Contents) -> Bool {
   every at, value in contents.values {
     describes(contents.entries[at], value) and value.size <= contents.items[at].size
   }
@@ -268,6 +268,10 @@ pub fn Image.new(contents: Contents) -> Image {
 
 // Returns the latest state that was written in full.
 pub fn restore(file: [u8]) -> Restored {
+  claim if succeeds {
+    every at, value in result.contents.values { describes(result.contents.entries[at], value) }
+  }
+
   // If either side has a whole save, what comes back is a whole save that's no earlier.
   claim every layout: Layout {
     every side: Side {

@@ -3,7 +3,7 @@
 part of image
 
 // The file has a save in full, and no part of that runs over its place.
-spec fn holds(file: [u8], layout: Layout, index: Index, values: [Text]) -> Bool {
+pub spec fn holds(file: [u8], layout: Layout, index: Index, values: [Text]) -> Bool {
   has_layout(file, layout)
     and is_whole(file, layout, index.side(), index, values)
     and payload_at(file, start_of(layout.indexes, index.side())) is some(payload)

@@ -21,6 +21,12 @@ type Saver {
   concluded: Power = :steady,  // the last warning whose result was printed
 }
   claim image.has_room_for(@store.layout, @board.cells.map(cell => cell.item))
+  // The last confirmed index has the values that are taken as saved, and marks every lost item.
+  claim every at, cell in @board.cells {
+    @store.index.entries.get(at) is some(entry)
+      and image.describes(entry, cell.saved)
+      and (entry.is_older or not cell.is_lost)
+  }
 
 // Runs until it's told to stop. Returns whether all of the input was read and saved.
 pub fn run(folder: Path, window: Duration, interval: Duration) -> Bool {
@@ -41,6 +47,13 @@ pub fn run(folder: Path, window: Duration, interval: Duration) -> Bool {
 }
 
 fn Saver.start(folder: Path, window: Duration, interval: Duration) -> Saver {
+  claim if succeeds {
+    last image.restore returned restored
+      and result.board.cells.map(cell => cell.saved) == restored.contents.values
+      and result.board.cells.map(cell => cell.is_lost)
+        == restored.contents.entries.map(entry => entry.is_older)
+  }
+
   (opened, restored) = store.open(folder)
   for line in report.lines(restored) { say(line) }
   say("ready")
@@ -106,7 +119,13 @@ fn Saver.conclude_warning(edit self) {
 
 fn Saver.is_marked(self) -> Bool { @store.reports(@board.older()) }
 
-fn Saver.is_all_saved(self) -> Bool { not @board.changed().has(true) and @is_marked() }
+fn Saver.is_all_saved(self) -> Bool {
+  claim if result {
+    is_report_true(self) and every cell in @board.cells { cell.live() == cell.saved }
+  }
+
+  not @board.changed().has(true) and @is_marked()
+}
 
 fn Saver.take_input(edit self) {
   input = inbox.collect_input()
@@ -125,9 +144,19 @@ fn Saver.take_input(edit self) {
 // A line is acknowledged once the disk has its values, or says that it lacks them. So an item is
 // known to be older even if the power goes with no warning at all.
 fn Saver.acknowledge(edit self) {
+  claim before say(_) { is_report_true(old self) }
+
   if @lines_acknowledged < @lines_read and @is_marked() {
     @lines_acknowledged = @lines_read
     say("acknowledged {@lines_read}")
+  }
+}
+
+// Every item that the disk calls current has its latest value there.
+spec fn is_report_true(saver: Saver) -> Bool {
+  not saver.store.has_failed and every at, cell in saver.board.cells {
+    saver.store.index.entries.get(at) is some(entry)
+      and (entry.is_older or (image.describes(entry, cell.live()) and not cell.is_lost))
   }
 }
 
@@ -139,6 +168,15 @@ fn Saver.mark(edit self) {
 }
 
 fn Saver.save(edit self, candidate: Candidate) {
+  // A group is confirmed only once the store has saved all of its changes together.
+  claim before Dashboard.confirm(board, confirmed) {
+    confirmed == candidate.group
+      and last Store.commit(_, changes) returned :saved
+      and changes == board.changes_in(confirmed)
+  }
+
+  claim before say(line) { not line.starts_with("saved") or Dashboard.confirm called }
+
   group = candidate.group
   label = @label(group)
   began = Clock.monotonic()

@@ -32,13 +32,23 @@ pub type Store {
   file: io.File,
   pub readonly layout: Layout,
   pub readonly index: Index,
-  has_failed: Bool = false,
+  pub readonly has_failed: Bool = false,
   pub readonly timings: Timings = Timings.new(),
 }
   claim @index.entries.size == @layout.values.size
 
 pub fn open(folder: Path) -> (Store, Restored) {
   claim if succeeds { image.has_room_for(result.0.layout, result.1.contents.items) }
+  claim if succeeds { result.0.index.entries == result.1.contents.entries }
+  claim if succeeds {
+    last image.restore returned restored and restored == result.1
+  }
+
+  claim if succeeds and image.is_consistent(result.1.contents) {
+    last io.save(_, saved, _) returned _
+      and image.holds(saved, result.0.layout, result.0.index, result.1.contents.values)
+  }
+
   claim never uses files except [files.read, io.lock, io.save, io.open_to_write, Store.probe]
 
   lock = io.lock("{folder}/", lock_wait)
