@@ -54,6 +54,14 @@ pub fn choose(candidates: [Candidate], time_left: Duration) -> List<Step> {
     micros_spent(result) <= time_left.micros()
   }
 
+  // No group that's essential, or that would fit by itself, outranks the first one that's chosen.
+  claim every candidate in candidates {
+    if candidate.is_essential or candidate.cost.micros() <= time_left.micros() {
+      result.first_where(step => step.is_chosen) is some(first)
+        and is_in_order(first.candidate, candidate, essentials_fit(candidates, time_left))
+    }
+  }
+
   needed = candidates.sum(each => if each.is_essential { each.cost.micros() } else { 0 })
   is_short = needed > time_left.micros()
   var ranked = copy candidates

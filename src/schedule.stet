@@ -83,9 +83,22 @@ pub fn Schedule.should_give_way(self, saving: Candidate, planned_under: Power) -
 
 // Plans the rest of this round.
 pub fn Schedule.steps(self, board: Dashboard, timings: Timings, now: MonotonicTime) -> List<Step> {
+  claim every step in result { is_accurate(step.candidate, board, timings) }
+  claim every cell in board.cells {
+    if cell.is_changed() and cell.item.essential and @is_waiting(cell.group, board) {
+      result.first_where(step => step.is_chosen) is some(first) and first.candidate.is_essential
+    }
+  }
+
   waiting = candidates(board, timings)
     .filter(candidate => @is_waiting(candidate.group, board))
     .map(candidate => Candidate { ..candidate, is_repeat: @is_repeat(candidate.group) })
+  prove every cell in board.cells {
+    if cell.is_changed() and cell.item.essential and @is_waiting(cell.group, board) {
+      waiting.any(candidate => candidate.is_essential)
+    }
+  }
+
   plan.choose(waiting, if @power is :fading(deadline) { deadline - now } else { forever })
 }
 
@@ -118,7 +131,7 @@ fn Schedule.begin_save(edit self, candidate: Candidate) -> Action {
 fn Schedule.next_save(self, board: Dashboard, timings: Timings, now: MonotonicTime) -> Candidate? {
   // While a changed essential item still has its turn, the next save is an essential one.
   claim every cell in board.cells {
-    if cell.is_changed() and cell.item.essential and @has_turn(cell.group) {
+    if cell.is_changed() and cell.item.essential and (@has_turn(cell.group) or @is_urgent(cell)) {
       result is some(next) and next.is_essential
     }
   }
@@ -163,6 +176,11 @@ pub fn Schedule.next_action(
 
 // There's one for each group that has a change.
 fn candidates(board: Dashboard, timings: Timings) -> List<Candidate> {
+  claim every candidate in result { is_accurate(candidate, board, timings) }
+  claim every later in 0..result.size {
+    every earlier in 0..later { result[earlier].group != result[later].group }
+  }
+
   claim every cell in board.cells {
     if cell.is_changed() {
       any candidate in result {
@@ -177,10 +195,58 @@ fn candidates(board: Dashboard, timings: Timings) -> List<Candidate> {
       if seen.is_changed() { groups.has(seen.group) }
     }
 
+    invariant every group in groups {
+      board.cells.any(each => each.group == group and each.is_changed())
+    }
+
+    invariant every later in 0..groups.size {
+      every earlier in 0..later { groups[earlier] != groups[later] }
+    }
+
     if cell.is_changed() { groups.push_unique(cell.group) }
   }
 
   groups.map(group => candidate_for(group, board, timings))
+}
+
+spec fn has_change(group: Size, board: Dashboard, essential: Bool) -> Bool {
+  any cell in board.cells {
+    cell.group == group and cell.is_changed() and cell.item.essential == essential
+  }
+}
+
+// The importance is that of the group's highest changed item.
+spec fn is_ranked_truly(candidate: Candidate, board: Dashboard) -> Bool {
+  (every cell in board.cells {
+    if cell.group == candidate.group and cell.is_changed() {
+      cell.item.importance <= candidate.importance
+    }
+  })
+    and any cell in board.cells {
+      cell.group == candidate.group
+        and cell.is_changed()
+        and cell.item.importance == candidate.importance
+    }
+}
+
+spec fn changed_bytes(group: Size, cells: [Cell]) -> Int {
+  cells.sum(cell => if cell.group == group and cell.unsaved is some(value) {
+    value.size
+  } else {
+    0
+  })
+}
+
+spec fn is_cost_of(cost: Duration, group: Size, board: Dashboard, timings: Timings) -> Bool {
+  Size.of(changed_bytes(group, board.cells)) is some(bytes) and cost == timings.estimate(bytes)
+}
+
+// All that a candidate says is true of its group's changed items, and there's at least one.
+spec fn is_accurate(candidate: Candidate, board: Dashboard, timings: Timings) -> Bool {
+  candidate.is_essential == has_change(candidate.group, board, essential: true)
+    and candidate.has_optional == has_change(candidate.group, board, essential: false)
+    and is_ranked_truly(candidate, board)
+    and is_cost_of(candidate.cost, candidate.group, board, timings)
 }
 
 // Only the changed items count, toward a group's rank as well as its cost.
@@ -192,8 +258,23 @@ fn candidate_for(group: Size, board: Dashboard, timings: Timings) -> Candidate {
     cell => cell.group == group and cell.is_changed() and not cell.item.essential
   )
 
+  claim if board.cells.any(cell => cell.group == group and cell.is_changed()) {
+    is_ranked_truly(result, board)
+  }
+
+  claim is_cost_of(result.cost, group, board, timings)
+
   var is_essential = false, has_optional = false, importance = u32(0), bytes = 0
-  for cell in board.cells {
+  for at, cell in board.cells {
+    invariant bytes == changed_bytes(group, board.cells[..at])
+    invariant every seen in board.cells[..at] {
+      if seen.group == group and seen.is_changed() { seen.item.importance <= importance }
+    }
+
+    invariant importance == 0 or any seen in board.cells {
+      seen.group == group and seen.is_changed() and seen.item.importance == importance
+    }
+
     if cell.group == group and cell.unsaved is some(value) {
       is_essential = is_essential or cell.item.essential
       has_optional = has_optional or not cell.item.essential
