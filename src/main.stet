@@ -26,6 +26,7 @@ Settings is cli.Cli { window as "--window TIME", interval as "--interval TIME" }
 // Only these change a file, and each has claims about what it may write.
 claim never uses files except [files.read, io.lock, store.create, store.open, store.Store.commit]
 claim never uses dashboard.Dashboard.confirm except [saver.Saver.save]
+claim never uses saver.Saver.save except [saver.Saver.work]
 
 fn perform(command: Command) -> u8 {
   match command {

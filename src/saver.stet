@@ -67,6 +67,14 @@ fn Saver.start(folder: Path, window: Duration, interval: Duration) -> Saver {
 }
 
 fn Saver.work(edit self) {
+  // Each save is the one that the schedule has just picked, for the items and timings as they are.
+  claim before Saver.save(saver, candidate) {
+    last Schedule.next_action(_, board, timings) returned :save(picked)
+      and picked == candidate
+      and board == saver.board
+      and identical(timings, saver.store.timings)
+  }
+
   // The sleep lets the other tasks hand over what has just arrived.
   while tasks.sleep(0s) is :woke {
     follow_power(edit @schedule)

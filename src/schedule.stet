@@ -33,6 +33,14 @@ pub fn Schedule.new(window: Duration, interval: Duration, now: MonotonicTime) ->
   Schedule { window, interval, next_round: now + interval, next_mark: now }
 }
 
+spec fn tries_left(schedule: Schedule, group: Size) -> Int {
+  if schedule.attempts is some(used) { 3 - (used.get(group) else 0) } else { 0 }
+}
+
+spec fn time_left(power: Power, now: MonotonicTime) -> Duration {
+  if power is :fading(deadline) { deadline - now } else { forever }
+}
+
 fn Schedule.begin_round(edit self, now: MonotonicTime) {
   @attempts = Map<Size, Int>()
   @served.clear()
@@ -68,6 +76,11 @@ pub fn Schedule.has_outlasted_warning(self, now: MonotonicTime) -> Bool {
 pub fn Schedule.request_round(edit self) { @next_round = MonotonicTime.distant_past() }
 
 pub fn Schedule.record_save(edit self, group: Size, succeeded: Bool) {
+  claim tries_left(self, group) == tries_left(old self, group) - if succeeded { 3 } else { 1 }
+  claim every other: Size {
+    other == group or tries_left(self, other) == tries_left(old self, other)
+  }
+
   edit attempts = @attempts else panic("a save is part of a round")
   attempts.get_or_insert(group, 0) += if succeeded { attempts_per_round } else { 1 }
 }
@@ -83,10 +96,21 @@ pub fn Schedule.should_give_way(self, saving: Candidate, planned_under: Power) -
 
 // Plans the rest of this round.
 pub fn Schedule.steps(self, board: Dashboard, timings: Timings, now: MonotonicTime) -> List<Step> {
-  claim every step in result { is_accurate(step.candidate, board, timings) }
+  claim every step in result {
+    is_accurate(step.candidate, board, timings) and @is_waiting(step.candidate.group, board)
+  }
+
   claim every cell in board.cells {
     if cell.is_changed() and cell.item.essential and @is_waiting(cell.group, board) {
       result.first_where(step => step.is_chosen) is some(first) and first.candidate.is_essential
+    }
+  }
+
+  claim every cell in board.cells {
+    if cell.is_changed()
+        and @has_turn(cell.group)
+        and result.first_where(step => step.is_chosen) is none {
+      is_too_slow(cell.group, board, timings, time_left(@power, now))
     }
   }
 
@@ -96,6 +120,12 @@ pub fn Schedule.steps(self, board: Dashboard, timings: Timings, now: MonotonicTi
   prove every cell in board.cells {
     if cell.is_changed() and cell.item.essential and @is_waiting(cell.group, board) {
       waiting.any(candidate => candidate.is_essential)
+    }
+  }
+
+  prove every cell in board.cells {
+    if cell.is_changed() and @has_turn(cell.group) {
+      waiting.any(candidate => is_cost_of(candidate.cost, cell.group, board, timings))
     }
   }
 
@@ -136,6 +166,16 @@ fn Schedule.next_save(self, board: Dashboard, timings: Timings, now: MonotonicTi
     }
   }
 
+  claim if result is some(next) {
+    is_accurate(next, board, timings) and @is_waiting(next.group, board)
+  }
+
+  claim every cell in board.cells {
+    if cell.is_changed() and @has_turn(cell.group) and result is none {
+      is_too_slow(cell.group, board, timings, time_left(@power, now))
+    }
+  }
+
   @steps(board, timings, now).first_where(step => step.is_chosen)?.candidate
 }
 
@@ -153,9 +193,36 @@ pub fn Schedule.next_action(
         and cell.item.essential
         and cell.is_changed()
         and cell.failed_saves < 3 {
-      result is :save(next) and next.is_essential
+      result is :save(next) and next.is_essential and has_change(next.group, board, essential: true)
     }
   }
+
+  // Whatever the power, nothing goes ahead of an essential change that still has its turn.
+  claim every cell in board.cells {
+    if cell.item.essential and cell.is_changed() and tries_left(self, cell.group) > 0 {
+      result is :save(next) and has_change(next.group, board, essential: true)
+    }
+  }
+
+  // Picking a save takes no turn away, and a new round gives every group its three tries.
+  claim every group: Size {
+    if result is :save(_) {
+      tries_left(self, group) == 3
+        or (old @attempts is not none and tries_left(self, group) == tries_left(old self, group))
+    }
+  }
+
+  // A round is over, or isn't begun when it's due, only if each change that has a turn in it is
+  // optional and isn't expected to fit before the deadline.
+  claim every cell in board.cells {
+    if result is not :save(_)
+        and cell.is_changed()
+        and (tries_left(old self, cell.group) > 0 or now >= old @next_round) {
+      not cell.item.essential and is_too_slow(cell.group, board, timings, time_left(@power, now))
+    }
+  }
+
+  claim if result is :save(next) { is_accurate(next, board, timings) and @attempts is not none }
 
   // Every save is part of a round, so an urgent change that comes between rounds begins one.
   if @attempts is none and board.cells.any(cell => @is_urgent(cell)) { @begin_round(now) }
@@ -239,6 +306,10 @@ spec fn changed_bytes(group: Size, cells: [Cell]) -> Int {
 
 spec fn is_cost_of(cost: Duration, group: Size, board: Dashboard, timings: Timings) -> Bool {
   Size.of(changed_bytes(group, board.cells)) is some(bytes) and cost == timings.estimate(bytes)
+}
+
+spec fn is_too_slow(group: Size, board: Dashboard, timings: Timings, limit: Duration) -> Bool {
+  Size.of(changed_bytes(group, board.cells)) is some(bytes) and timings.estimate(bytes) > limit
 }
 
 // All that a candidate says is true of its group's changed items, and there's at least one.
