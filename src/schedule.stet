@@ -28,6 +28,9 @@ pub type Schedule {
   next_round: MonotonicTime,
   next_mark: MonotonicTime,
 }
+  // Every warning gets the same window, and only a change in the power moves the deadline.
+  claim every method { @window == old @window }
+  claim every method except [warn, restore_power] { @power == old @power }
 
 pub fn Schedule.new(window: Duration, interval: Duration, now: MonotonicTime) -> Schedule {
   Schedule { window, interval, next_round: now + interval, next_mark: now }
@@ -35,6 +38,11 @@ pub fn Schedule.new(window: Duration, interval: Duration, now: MonotonicTime) ->
 
 spec fn tries_left(schedule: Schedule, group: Size) -> Int {
   if schedule.attempts is some(used) { 3 - (used.get(group) else 0) } else { 0 }
+}
+
+// Nothing that was saved or tried earlier costs any group its turn.
+spec fn is_fresh(schedule: Schedule) -> Bool {
+  schedule.served.is_empty() and every group: Size { tries_left(schedule, group) == 3 }
 }
 
 spec fn time_left(power: Power, now: MonotonicTime) -> Duration {
@@ -52,6 +60,7 @@ fn Schedule.begin_round(edit self, now: MonotonicTime) {
 pub fn Schedule.warn(edit self, at: MonotonicTime) -> Bool {
   // A repeated warning buys no more time.
   claim @power == if old @power is :steady { Power.fading(at + @window) } else { old @power }
+  claim if result { is_fresh(self) } else { identical(self, old self) }
 
   if @power is not :steady { return false }
   @power = :fading(at + @window)
@@ -62,6 +71,9 @@ pub fn Schedule.warn(edit self, at: MonotonicTime) -> Bool {
 // Returns whether the power was fading. If it was, it may soon fade again, so all that's left is
 // saved at once.
 pub fn Schedule.restore_power(edit self, at: MonotonicTime) -> Bool {
+  claim @power is :steady and result == (old @power is :fading(_))
+  claim if result { is_fresh(self) } else { identical(self, old self) }
+
   if @power is :steady { return false }
   @power = :steady
   @begin_round(at)
