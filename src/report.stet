@@ -3,6 +3,16 @@ import time
 import ./image { Restored }
 
 pub fn lines(restored: Restored) -> List<Text> {
+  // After any note, each item has a line, which calls it current only if it isn't marked as older.
+  spec notes = if restored.has_broken_write { 1 } else { 0 }
+  claim result.size == notes + restored.contents.items.size
+  claim every at, entry in restored.contents.entries {
+    line = result[notes + at]
+    name = restored.contents.items[at].name
+    line.starts_with(if entry.is_older { "older {name} " } else { "current {name} " })
+      and (entry.saved_at is none or line.ends_with(" {restored.contents.values[at]}"))
+  }
+
   contents = restored.contents
   var report = List<Text>()
   if restored.has_broken_write {

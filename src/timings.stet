@@ -31,11 +31,18 @@ pub fn Timings.estimate(self, bytes: Size) -> Duration {
 fn syncs(bytes: Size) -> Int { max(bytes.ceil_div(piece_bytes), 1) }
 
 fn remember(edit samples: List<Duration>, sample: Duration) {
+  claim samples
+    == if old samples.size < 5 { old samples + [sample] } else { (old samples)[1..] + [sample] }
+
   samples.push(sample)
   if samples.size > remembered { _ = samples.remove(0) }
 }
 
 // This is the median, since one stall shouldn't make a warning give up on every optional item.
 fn typical(samples: [Duration]) -> Duration {
+  claim if samples.is_empty() { result == 0s } else { samples.has(result) }
+  claim samples.count(sample => sample < result) * 2 <= samples.size
+  claim samples.count(sample => sample > result) * 2 <= samples.size
+
   if samples.is_empty() { 0s } else { samples.sorted()[samples.size / 2] }
 }
