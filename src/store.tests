@@ -82,3 +82,36 @@ test "only one saver can use a folder" {
   _store = new_store(9)
   expect open("car") fails io.Error { reason: :busy, .. }
 }
+
+test "wherever a save in several pieces is cut, fails or gives way, its items stay together" {
+  Disk.garbles_torn_writes = true
+  size = piece_bytes + 5000
+  var store = new_store(size)
+  store.set(["1", "1"])
+
+  // It takes three pieces, of which the second has a part of each item. That's 8 writes and syncs.
+  large: List<Text> = ["2".repeat(size), "3".repeat(size)]
+  changes = List.filled_by(2, position => Change { position, value: large[position] })
+  (step, gives_way_after) = if each(true, false) { (each(0..=8), 3) } else { (8, each(1, 2)) }
+  if each(true, false) { Disk.power_loss_after = step } else { Disk.failing_changes = [step] }
+
+  var pieces = 0
+  outcome = some(store.commit(changes, [true, true], () => {
+    pieces += 1
+    pieces == gives_way_after
+  })) catch _ {
+    none
+  }
+
+  expect (outcome is none) == (step < 8)
+
+  _ = take store
+  Disk.failing_changes = []
+  Disk.restart(each(0..3))
+  found = saved_values()
+  match outcome {
+    some(:saved) => expect found == large
+    some(:gave_way) => expect found == ["1", "1"]
+    none => expect found == ["1", "1"] or found == large
+  }
+}
