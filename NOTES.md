@@ -27,6 +27,8 @@ the saver refuses to start.
 - Saving goes in rounds. Each group has one turn in a round, with three tries if the disk fails. An
   item that changes again after its turn waits for the next round, which during a warning follows at
   once.
+- A warning or a return of power begins a round. A save that's under way then doesn't use up its
+  group's turn in that round.
 - During a warning, an essential change doesn't wait for a round, even if that takes the whole
   window. Each new value is attempted until it's saved or has failed three tries.
 - Related changes go in one write, which is essential if any of them is. When the waiting essential

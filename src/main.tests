@@ -337,6 +337,23 @@ test "essential saves that all fit go by importance, whatever they carry" {
   })
 }
 
+test "power that returns during a long save also saves what changed in its group meanwhile" {
+  route = `{"name": "route", "size": 1000002, "importance": 1, "related": ["odometer"]}`
+  with_items("[{odometer_item}, {route}]", () => {
+    slow_syncs_to_15ms()
+    saver = saver_with(`{"odometer": 100, "route": "` + "x".repeat(1_000_000) + `"}`)
+    saver.signal(:pwr)
+    wait(5ms)
+    saver.type_text(`{"odometer": 101}` + "\n")
+    wait(5ms)
+    saver.signal(:usr1)
+    wait(200ms)
+    power_loss()
+    expect saves(saver) == ["odometer=100 route", "odometer=101"]
+    expect next_start()[0] == "current odometer=101"
+  })
+}
+
 fn odometer_report() -> Text { run_command("report car").stdout.lines()[0] }
 
 test "a lost odometer stays older until an accepted line gives it a value" {

@@ -25,6 +25,7 @@ pub type Schedule {
   pub readonly power: Power = :steady,
   attempts: Map<Size, Int>? = none,  // used by each group in this round, or none between rounds
   served: Set<Size> = Set(),         // the essential groups that the latest saves were for
+  has_picked: Bool = false,          // whether this round has picked a save yet
   next_round: MonotonicTime,
   next_mark: MonotonicTime,
 }
@@ -42,7 +43,9 @@ spec fn tries_left(schedule: Schedule, group: Size) -> Int {
 
 // Nothing that was saved or tried earlier costs any group its turn.
 spec fn is_fresh(schedule: Schedule) -> Bool {
-  schedule.served.is_empty() and every group: Size { tries_left(schedule, group) == 3 }
+  not schedule.has_picked
+    and schedule.served.is_empty()
+    and every group: Size { tries_left(schedule, group) == 3 }
 }
 
 spec fn time_left(power: Power, now: MonotonicTime) -> Duration {
@@ -52,6 +55,7 @@ spec fn time_left(power: Power, now: MonotonicTime) -> Duration {
 fn Schedule.begin_round(edit self, now: MonotonicTime) {
   @attempts = Map<Size, Int>()
   @served.clear()
+  @has_picked = false
   @next_round = now + @interval
   @next_mark = now
 }
@@ -87,12 +91,20 @@ pub fn Schedule.has_outlasted_warning(self, now: MonotonicTime) -> Bool {
 // Has a round begin as soon as the current one, if any, is over.
 pub fn Schedule.request_round(edit self) { @next_round = MonotonicTime.distant_past() }
 
+// The power may change between the pieces of a save, which begins a round. The save doesn't count
+// in that one, since it lacks the changes that came while it was under way.
 pub fn Schedule.record_save(edit self, group: Size, succeeded: Bool) {
-  claim tries_left(self, group) == tries_left(old self, group) - if succeeded { 3 } else { 1 }
+  claim if old @has_picked {
+    tries_left(self, group) == tries_left(old self, group) - if succeeded { 3 } else { 1 }
+  } else {
+    identical(self, old self)
+  }
+
   claim every other: Size {
     other == group or tries_left(self, other) == tries_left(old self, other)
   }
 
+  if not @has_picked { return }
   edit attempts = @attempts else panic("a save is part of a round")
   attempts.get_or_insert(group, 0) += if succeeded { attempts_per_round } else { 1 }
 }
@@ -166,6 +178,7 @@ fn Schedule.is_repeat(self, group: Size) -> Bool { @served.has(group) and not @h
 fn Schedule.begin_save(edit self, candidate: Candidate) -> Action {
   if candidate.is_repeat or not candidate.is_essential { @served.clear() }
   if candidate.is_essential { @served.add(candidate.group) }
+  @has_picked = true
   :save(candidate)
 }
 
@@ -234,7 +247,9 @@ pub fn Schedule.next_action(
     }
   }
 
-  claim if result is :save(next) { is_accurate(next, board, timings) and @attempts is not none }
+  claim if result is :save(next) {
+    is_accurate(next, board, timings) and @attempts is not none and @has_picked
+  }
 
   // Every save is part of a round, so an urgent change that comes between rounds begins one.
   if @attempts is none and board.cells.any(cell => @is_urgent(cell)) { @begin_round(now) }

@@ -76,6 +76,16 @@ test "power that returns lifts the deadline, and the next warning starts over" {
   expect bench.save() == "odometer radio"
 }
 
+test "a save that's under way when the power changes leaves its group a turn in the new round" {
+  var bench = warned()
+  :save(under_way) = bench.next() else panic("the odometer has changed")
+  expect bench.schedule.restore_power(bench.now)
+  if each(false, true) { expect bench.schedule.warn(bench.now) }
+  bench.finish(under_way, 1ms, succeeded: true)
+  bench.board.apply_line(`{"trip": 2}`)
+  expect bench.save(took: 1ms) == "fault_codes odometer seat route radio"
+}
+
 test "an odometer that changes again follows the other essential items, and not the optional ones" {
   var bench = warned()
   expect bench.save(count: 1, took: 1ms) == "odometer"
