@@ -225,6 +225,72 @@ test "a change that comes during a warning is saved too" {
   })
 }
 
+test "an optional change that comes during a warning is saved if there's still time" {
+  with_car(() => {
+    slow_syncs_to_15ms()
+    saver = saver_with(`{"radio": 1}`)
+    saver.signal(:pwr)
+    (delay, restored) = each((50ms, "current radio=2"), (190ms, "older radio=1"))
+    wait(delay)
+    saver.type_text(`{"radio": 2}` + "\n")
+    wait(50ms)
+    power_loss()
+    expect next_start() == [restored]
+  })
+}
+
+test "a large save that fits doesn't give way to the warning that it was planned for" {
+  with_car(() => {
+    saver = saver_with(`{"route": "` + "7".repeat(600_000) + `"}`)
+    saver.signal(:pwr)
+    wait(200ms)
+    expect story(saver) == "warning\nplan route\nsaved route\nfinished"
+    power_loss()
+  })
+}
+
+test "the window runs from when the warning came, even if the saver was waiting for the disk" {
+  with_car(() => {
+    saver = saver_with(`{"radio": 1}`)
+    set_disk_fault(:slow(300ms))
+    saver.type_text(`{"seat": 1}` + "\n")
+    wait(10ms)
+    saver.signal(:pwr)
+    wait(400ms)
+    expect story(saver).ends_with("skip seat\nskip radio\nfinished without seat radio")
+    power_loss()
+  })
+}
+
+test "a warning goes by the latest saves, small or large, and not by the trial writes" {
+  with_car(() => {
+    (name, length) = each(("radio", 1), ("route", 200_000))
+    saver = saver_with("\{}", "run car --window 50ms --interval 1s")
+    has_slowed = each(false, true)
+    if has_slowed { set_disk_fault(:slow(60ms)) }
+    wait(500ms)
+    for version in 1..=4 {
+      saver.type_text("\{\"{name}\": \"{"{version}".repeat(length)}\"}\n")
+      wait(if version < 4 { 1s } else { 100ms })
+    }
+
+    saver.signal(:pwr)
+    wait(50ms)
+    expect story(saver).ends_with(if has_slowed { "finished without {name}" } else { "finished" })
+    power_loss()
+  })
+}
+
+test "input that can't be read is an error, though what came before it is saved" {
+  with_car(() => {
+    saver = saver_with(`{"odometer": 1}`)
+    Stdin.read.answer_next(:failed(:other))
+    saver.type_text(`{"odometer": 2}` + "\n")
+    expect saver.wait_for_exit(5s) == 1
+    expect next_start() == ["current odometer=2"]
+  })
+}
+
 test "a request to stop saves everything, even during a warning" {
   with_car(() => {
     saver = busy_saver()

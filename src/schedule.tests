@@ -86,6 +86,15 @@ test "a save that's under way when the power changes leaves its group a turn in 
   expect bench.save(took: 1ms) == "fault_codes odometer seat route radio"
 }
 
+test "an essential save doesn't give way to a warning, even if it carries optional items" {
+  var bench = Bench.new()
+  bench.board.apply_line(`{"trip": 1}`)
+  bench.now += 1m
+  :save(routine) = bench.next() else panic("the odometer has changed")
+  expect routine.has_optional and bench.schedule.warn(bench.now)
+  expect not bench.schedule.should_give_way(routine, :steady)
+}
+
 test "an odometer that changes again follows the other essential items, and not the optional ones" {
   var bench = warned()
   expect bench.save(count: 1, took: 1ms) == "odometer"

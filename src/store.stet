@@ -146,6 +146,11 @@ pub fn Store.commit(
     @index == old @index and @has_failed == (fails or old @has_failed)
   }
 
+  // Each save is timed, along with its size.
+  claim if succeeds and result is :saved {
+    last Timings.record(_, bytes) returned _ and bytes == changes.sum(change => change.value.size)
+  } except [should_give_way]
+
   // A save is confirmed only once everything that it wrote has been synced.
   claim if succeeds and result is :saved {
     after io.File.write_at returned _ { Disk.sync_yielding returned :done }
