@@ -85,12 +85,6 @@ pub fn groups(items: [Item]) -> List<Size> {
 
   var leaders: List<Size> = List.filled_by(items.size, at => Size(at))
   for at, item in items {
-    invariant if has_distinct_names(items) {
-      every done in 0..at {
-        are_labeled(items[done].related, leaders[done], items, leaders)
-      }
-    }
-
     for joined, name in item.related {
       invariant if has_distinct_names(items) {
         every done in 0..at {

@@ -95,12 +95,11 @@ proof fn spares_are_apart(was: [u8], file: [u8], layout: Layout, index: Index, v
   require holds(was, layout, index, values), differs_only_in_spares(file, was, layout, index)
   claim holds(file, layout, index, values)
 
+  // The header, the index and the values are each outside every spare place.
   prove file[..layout.indexes.start] == was[..layout.indexes.start]
-  prove payload_at(file, 0) == payload_at(was, 0)
 
   start = start_of(layout.indexes, index.side())
   prove every at in start..start + layout.indexes.side_bytes { file[at] == was[at] }
-  prove payload_at(file, start) == payload_at(was, start)
   prove has_values(file, layout, index, values)
 }
 

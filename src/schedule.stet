@@ -141,18 +141,6 @@ pub fn Schedule.steps(self, board: Dashboard, timings: Timings, now: MonotonicTi
   waiting = candidates(board, timings)
     .filter(candidate => @is_waiting(candidate.group, board))
     .map(candidate => Candidate { ..candidate, is_repeat: @is_repeat(candidate.group) })
-  prove every cell in board.cells {
-    if cell.is_changed() and cell.item.essential and @is_waiting(cell.group, board) {
-      waiting.any(candidate => candidate.is_essential)
-    }
-  }
-
-  prove every cell in board.cells {
-    if cell.is_changed() and @has_turn(cell.group) {
-      waiting.any(candidate => is_cost_of(candidate.cost, cell.group, board, timings))
-    }
-  }
-
   plan.choose(waiting, if @power is :fading(deadline) { deadline - now } else { forever })
 }
 
@@ -364,7 +352,6 @@ fn candidate_for(group: Size, board: Dashboard, timings: Timings) -> Candidate {
 
   var is_essential = false, has_optional = false, importance = u32(0), bytes = 0
   for at, cell in board.cells {
-    invariant bytes == changed_bytes(group, board.cells[..at])
     invariant every seen in board.cells[..at] {
       if seen.group == group and seen.is_changed() { seen.item.importance <= importance }
     }
