@@ -128,9 +128,8 @@ fn Saver.conclude_warning(edit self) {
 fn Saver.is_marked(self) -> Bool { @store.reports(@board.older()) }
 
 fn Saver.is_all_saved(self) -> Bool {
-  claim if result {
-    is_report_true(self) and every cell in @board.cells { cell.live() == cell.saved }
-  }
+  claim result == (@is_marked() and every cell in @board.cells { cell.live() == cell.saved })
+  claim if result { is_report_true(self) }
 
   not @board.changed().has(true) and @is_marked()
 }

@@ -146,6 +146,11 @@ pub fn Store.commit(
     @index == old @index and @has_failed == (fails or old @has_failed)
   }
 
+  // A save of one piece never gives way.
+  claim if succeeds and result is :gave_way {
+    changes.sum(change => change.value.size) > piece_bytes
+  }
+
   // Each save is timed, along with its size.
   claim if succeeds and result is :saved {
     last Timings.record(_, bytes) returned _ and bytes == changes.sum(change => change.value.size)
@@ -193,10 +198,14 @@ spec fn is_written(offset: Int) -> Bool {
 
 fn Store.write(self, changes: [Change], next: Index, should_give_way: fn() -> Bool) -> Outcome {
   var room = piece_bytes
-  for change in changes {
+  for at, change in changes {
+    invariant piece_bytes - room <= changes[..at].sum(each => each.value.size)
+
     start = @layout.values[change.position].offset(next.entries[change.position].side)
     var done = 0
     while done < change.value.size {
+      invariant piece_bytes - room <= changes[..at].sum(each => each.value.size) + done
+
       if room == 0 {
         sync_data(@file)
         if should_give_way() { return :gave_way }

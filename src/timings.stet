@@ -24,6 +24,12 @@ pub fn Timings.record(edit self, bytes: Size, took: Duration) {
 }
 
 pub fn Timings.estimate(self, bytes: Size) -> Duration {
+  // It allows a typical sync for each piece that's begun, the typical time for the bytes, and a
+  // quarter more.
+  spec pieces = if bytes == 0 { 1 } else { (bytes - 1) / piece_bytes + 1 }
+  claim result
+    == (typical(@per_sync) * pieces + typical(@per_piece) * bytes / piece_bytes) * 125 / 100
+
   expected = typical(@per_sync) * syncs(bytes) + typical(@per_piece) * bytes / piece_bytes
   expected * (100 + margin_percent) / 100
 }
