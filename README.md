@@ -60,27 +60,73 @@ It exits with 1 after an error or if a change couldn't be saved, and with 2 for 
   change that comes during a warning goes ahead of every optional save that hasn't begun.
 
 ## What's proved, and what's tested
+### The state file
 Proved:
+- No two places share a 4 KB block, and each value that a save writes fits its place.
+- Saves and trial writes touch only spare places. A save writes its changed values and the next
+  index, and nothing else. It's called done only once it has written all of those, and a sync has
+  then succeeded.
+- The next index moves each changed item to its other place, and calls it current. Every other item
+  keeps its value and its time, and has the mark that the saver asked for.
+- Whatever bytes a cut leaves in the spare places, a start restores the last confirmed save, unless
+  the other index is no earlier and matches all of its checksums. Once all of a save's writes are in
+  the file, a start restores that save (src/image_cuts.stet).
+- The copy that a start writes holds what it restored, given that each value fits its item.
+
+These stop at the disk. They're about the calls that a save makes, and about the bytes that a start
+reads, and no proof joins the two. That assumes a disk that keeps what it has synced and whose torn
+writes stay inside their 4 KB blocks, and that no torn write matches its checksum.
+
+### Items and confirmations
+Proved:
+- `init` accepts only items with distinct names, and an odometer only as a counter. Such items share
+  a group just when a chain of relations joins them.
+- A line that has been parsed is accepted just when each value fits, and each counter gets a whole
+  number that's no lower. It then changes the items that it names and no others. A refused line
+  changes nothing. Only an accepted line that names a lost item clears its mark.
 - While the saver runs, neither a counter's live value nor the one that it takes as saved ever
   falls, and no value picked for writing is below the saved one.
-- The values picked for a group's save include all of its changed items, and no unchanged item.
-- The store calls a save done only after a sync has succeeded that follows all of its writes.
-- While a changed essential item still has its turn in the round (see NOTES.md), the save that's
-  picked next is an essential one. During a warning that also holds after its turn, until three
-  failed saves have been counted for it.
+- A group's save has all of its changed items, and no others. The saver takes them as saved, and
+  prints `saved`, only after the store has called that save done. Other groups' changes stay unsaved.
+- When the saver acknowledges a line, no write has failed since the last confirmed index. Each item
+  that's current in that index isn't lost, and has the length and checksum of its latest value.
+- The report calls an item current or older as the restored index does, with its restored value.
+
+Reading a line's JSON into values is only tested, as are the names and numbers after `saved` and
+`acknowledged`.
+
+### The order of saves
+Proved:
+- Each save that the saver begins is the one that the schedule has just picked.
+- With any power, while a changed essential item still has its turn in the round (see NOTES.md), the
+  next action is to save a group that has a changed essential item. During a warning that also holds
+  after its turn, until three failed saves have been counted for it.
+- A save uses up only its own group's tries. A warning or a return of power gives every group three
+  new ones, and every warning gets the same window.
+- A round ends only when each change that still has its turn is optional, and its group's estimate
+  is more than the time that's left.
+- In a plan, a group is essential if one of its changed items is. Its importance is that of its
+  highest changed item, and its cost is the estimate for its changed bytes. An estimate comes from
+  the medians of the recorded timings, plus a quarter.
 - Given each group's rank and estimate, a plan puts essential groups first. If those don't all fit,
   the ones with no optional change lead. Each kind goes by importance, except that groups which have
   just had a turn follow the rest of their kind.
 - A plan leaves a group out just when that's optional and doesn't fit after those ahead of it, and
   a plan that's expected to overrun has no optional group.
 
-Only tested:
-- What comes back after a power cut: the odometer is at least its last confirmed value, related
-  items are from one moment, and "current" is true, however many starts follow. The whole program is
-  run on a simulated machine with kills, torn writes and failing syncs (src/power_cuts.tests).
-- Finding the groups and their importance, the estimates, counting turns and failed saves, and the
-  loop that acts on input, signals and plans, including returning power.
-- Real signals, pipes and locks (test/run.sh). No real power was cut.
+No proof says that anything happens in time. These are only tested: measuring a save, taking in input
+and signals between saves, when rounds begin, following the plan's order within each kind, essential
+groups taking turns, and a large save giving way.
 
-It assumes a disk that keeps what it has synced, and whose torn writes stay inside their 4 KB blocks.
-Checksums are checked at every start.
+### The whole program
+That the rules in NOTES.md hold from one start to the next is only tested. The real main runs on a
+simulated machine, with kills, power cuts and failing syncs.
+- src/power_cuts.tests checks each restart after random trips: the odometer is at least its last
+  confirmed value, related items are from one moment, and "current" is true.
+- src/busy_trips.tests adds a second essential item, saves in several pieces, saves that give way,
+  and garbled writes. Its model also checks the contents and the order of every save, that "older"
+  is true, and that power which returns leaves nothing unsaved.
+- test/run.sh tries the built program with real signals, pipes and locks. No real power was cut.
+
+Two things are checked at run time: the checksums at every start, and that an index fits its place,
+before each one is written.
