@@ -103,8 +103,8 @@ Proved:
   after its turn, until three failed saves have been counted for it.
 - A save uses up only its own group's tries. A warning or a return of power gives every group three
   new ones, and every warning gets the same window.
-- A round ends only when each change that still has its turn is optional, and its group's estimate
-  is more than the time that's left.
+- The schedule picks no save only when each change that still has its turn is optional, and its
+  group's estimate is more than the time that's left.
 - In a plan, a group is essential if one of its changed items is. Its importance is that of its
   highest changed item, and its cost is the estimate for its changed bytes. An estimate comes from
   the medians of the recorded timings, plus a quarter.
