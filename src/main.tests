@@ -1,7 +1,7 @@
 // These tests run the real main on a simulated machine.
 import server/scenarios {
-  CommandResult, HostProcess, becomes_true, power_loss, run_command, set_disk_fault, start_command,
-  wait, write_file,
+  CommandResult, HostProcess, becomes_true, power_loss, read_file_bytes, run_command,
+  set_disk_fault, start_command, wait, write_file,
 }
 import ./fixtures { example_items }
 
@@ -108,6 +108,21 @@ test "a disk that fails confirms nothing, and the exit code says so" {
     expect saver.stdout().count("failed to save odometer=12") == 3
     expect not saver.stdout().contains("saved")
     set_disk_fault(:ok)
+  })
+}
+
+test "nothing is confirmed once a backup has been put over the state" {
+  with_car(() => {
+    backup = read_file_bytes("car/state") else panic("init made it")
+    saver = saver_with(`{"odometer": 100, "radio": 1}`)
+    wait(31s)
+    write_file("car/state", backup)
+    saver.type_text(`{"odometer": 101}` + "\n")
+    saver.close_input()
+    exit_code = saver.wait_for_exit(5s)
+    expect saves(saver) == ["odometer=100", "radio"]
+    expect exit_code == 1 and not saver.stdout().contains("acknowledged 2")
+    expect read_file_bytes("car/state") == backup
   })
 }
 
