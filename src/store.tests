@@ -115,3 +115,71 @@ test "wherever a save in several pieces is cut, fails or gives way, its items st
     none => expect found == ["1", "1"] or found == large
   }
 }
+
+type Meddling = copy_over | rename_over | move_away | remove | cut_short | start_over
+type Step = save(position: Bool, value: u8) | back_up | fail_a_sync | meddle(Meddling)
+
+// Does what an operator might, with an earlier copy of the state.
+fn meddle(how: Meddling, backup: [u8]) {
+  match how {
+    :copy_over | :cut_short => {
+      file = io.open_to_write("car/state")
+      file.resize(0)
+      file.write_at(0, if how is :cut_short { backup[..backup.size - 4096] } else { backup })
+    }
+    :rename_over => io.save("car/state", backup)
+    :move_away => {
+      if io.exists("car/state") { io.rename("car/state", "car/moved") }
+      io.save("car/state", backup)
+    }
+    :remove => io.remove("car/state")
+    :start_over => {
+      io.remove("car/state")
+      create("car", [Item { name: "c", size: 9000, importance: 1 }])
+    }
+  }
+}
+
+fn state_bytes() -> List<u8>? {
+  io.read("car/state") catch io.Error { reason: :missing, .. } { none }
+}
+
+test "whatever is done to the file between saves, a confirmed save is what a start restores" (
+  steps: List<Step>,
+) {
+  var store = new_store(9), backup = io.read("car/state"), is_untouched = true
+  var expected: List<Text> = ["", ""]
+  for step in steps {
+    match step {
+      :save(is_second, value) => {
+        change = Change { position: if is_second { 1 } else { 0 }, value: "{value}" }
+        (before, should_fail) = (state_bytes(), Disk.failing_syncs > 0)
+        _ = store.commit([change], [false, false], () => false) catch _ {
+          expect should_fail or (not is_untouched and state_bytes() == before)
+          continue
+        }
+
+        expected[change.position] = change.value
+        expect image.restore(io.read("car/state")).contents.values == expected
+      }
+      :back_up => if is_untouched { backup = io.read("car/state") }
+      :fail_a_sync => Disk.failing_syncs = 1
+      :meddle(how) => {
+        Disk.failing_syncs = 0
+        meddle(how, backup)
+        is_untouched = false
+      }
+    }
+  }
+}
+
+test "a large save isn't confirmed if the file is replaced between its pieces" {
+  var store = new_store(piece_bytes + 1)
+  backup = io.read("car/state")
+  store.set(["1", "1"])
+  large = [Change { position: 0, value: "2".repeat(piece_bytes + 1) }]
+  expect store.commit(large, [true, false], () => {
+    meddle(each(Meddling.all), backup) catch _ { panic("the disk works") }
+    false
+  }) fails io.Error { .. }
+}
