@@ -51,6 +51,8 @@ the saver refuses to start.
 - A folder's items are fixed by `init`, which never replaces a state. A missing state is an error,
   and not a new car.
 - A start copies the state file, so it needs that much free space. Saves overwrite it in place.
+- If the state file is moved, cut short or replaced while a saver runs, its later saves fail and
+  leave the new file alone. A replacement in the middle of a save may go unnoticed.
 - While a saver runs, another saver or a report on its folder gives up after 2 s.
 - Standard output never holds up a save. Past 100,000 unread lines, more are dropped and then counted
   in a `dropped N lines`. At the exit, the reader gets 5 s to catch up.

@@ -113,7 +113,7 @@ pub fn Store.commit(
     image.is_spare(old @layout, old @index, at, data.size)
   }
 
-  claim never uses files except [io.open_to_write, io.File.write_at, Disk.sync_yielding]
+  claim never uses files except [files.read, io.open_to_write, io.File.write_at, Disk.sync_yielding]
 
   // Nothing is written but the changed values and the next index, each in its own place.
   claim before io.File.write_at(_, at, data) {
@@ -162,12 +162,14 @@ pub fn Store.commit(
   } except [should_give_way]
 
   began = Clock.monotonic()
-
-  // A handle whose sync has failed takes no more writes.
-  if @has_failed { @file = io.open_to_write(@path, create: false) }
-
   next = @index.after(changes, older, Clock.now())
-  outcome = @write(changes, next, should_give_way) catch e {
+  outcome = {
+    @check_file()
+
+    // A handle whose sync has failed takes no more writes.
+    if @has_failed { @file = io.open_to_write(@path, create: false) }
+    @write(changes, next, should_give_way)
+  } catch e {
     @has_failed = true
     fail e
   }
@@ -196,6 +198,17 @@ spec fn is_written(offset: Int) -> Bool {
   any io.File.write_at(_, at, data) returned _ { at <= offset < at + data.size }
 }
 
+// A save builds on the last one, so it would be lost in a file that has been moved, cut short or
+// replaced, as by a backup. The folder's lock keeps out only other savers.
+fn Store.check_file(self) {
+  found = io.stat(@path) else fail io.error(@path, :missing)
+  encoded = @index.encode()
+  is_as_left = found.is_same_file(@file.stat())
+    and found.size == @layout.file_bytes
+    and @file.read_exact(@layout.indexes.offset(@index.side()), encoded.size) == encoded
+  if not is_as_left { fail io.error(@path, :changed) }
+}
+
 fn Store.write(self, changes: [Change], next: Index, should_give_way: fn() -> Bool) -> Outcome {
   var room = piece_bytes
   for at, change in changes {
@@ -209,6 +222,7 @@ fn Store.write(self, changes: [Change], next: Index, should_give_way: fn() -> Bo
       if room == 0 {
         sync_data(@file)
         if should_give_way() { return :gave_way }
+        @check_file()
         room = piece_bytes
       }
 
