@@ -316,6 +316,16 @@ test "a request to stop saves everything, even during a warning" {
   })
 }
 
+test "a request to stop saves a burst of lines that came just before it" {
+  with_car(() => {
+    saver = saver_with(`{"odometer": 0}`)
+    saver.type_text(List.filled_by(10_000, at => "\{\"odometer\": {at + 1}}\n").join(""))
+    saver.signal(:term)
+    expect saver.wait_for_exit(5s) == 0
+    expect next_start() == ["current odometer=10000"]
+  })
+}
+
 const odometer_item =
   `{"name": "odometer", "size": 16, "importance": 100, "essential": true, "counter": true}`
 
