@@ -326,6 +326,52 @@ test "a request to stop saves a burst of lines that came just before it" {
   })
 }
 
+// These come to less than 1 MB, which is the most that a pipe holds.
+type BurstLines = Int where 0 <= it <= 5000
+type RouteBytes = Int where 0 <= it <= 200_000
+type Bursts = List<(BurstLines, RouteBytes, u8)> where it.size <= 3
+
+test "however and whenever it's told to stop, all that was sent before is saved" (
+  bursts: Bursts,
+  is_warned: Bool,
+  sync_ms: u8,
+) {
+  set_time_limit(120s)
+  with_car(() => {
+    saver = start_command("run car")
+    await_output(saver, "ready\n")
+    set_disk_fault(:slow(1ms * sync_ms), optional: true)
+    if is_warned { saver.signal(:pwr) }
+
+    var reading = 0
+    for (lines, route_bytes, pause_us) in bursts {
+      var text = "\{\"route\": \"{"x".repeat(route_bytes)}\"}\n"
+      for _ in 0..=lines {
+        reading += 1
+        text.add("\{\"odometer\": {reading}}\n")
+      }
+
+      wait(100us * pause_us)
+      saver.type_text(text)
+    }
+
+    if each(true, false) { saver.close_input() }
+    saver.signal(:term)
+    expect saver.wait_for_exit(30s) == 0
+    expect next_start().first()
+      == if reading > 0 { some("current odometer={reading}") } else { none }
+  })
+}
+
+test "a dashboard that goes on sending can't put off a stop" {
+  with_car(() => {
+    saver = saver_with(`{"odometer": 0}`)
+    saver.signal(:term)
+    drive(saver, 1, 60)
+    expect saver.exit_code() == 0
+  })
+}
+
 const odometer_item =
   `{"name": "odometer", "size": 16, "importance": 100, "essential": true, "counter": true}`
 
