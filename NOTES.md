@@ -46,8 +46,9 @@ the saver refuses to start.
 - A repeated warning doesn't move the deadline. A saver that's still alive a second after the
   deadline takes the power to be back.
 - An optional save that's under way gives way to a warning after at most 256 KB more.
-- A stop during a warning keeps to the plan, and saves the rest only once the power is back. After
-  a stop signal, input that hasn't been read is left.
+- A stop during a warning keeps to the plan, and saves the rest only once the power is back.
+- A stop signal first takes in the input that's waiting, up to 1 MB, which is the most that a pipe
+  holds. Lines that are sent after it may be left.
 - A folder's items are fixed by `init`, which never replaces a state. A missing state is an error,
   and not a new car.
 - A start copies the state file, so it needs that much free space. Saves overwrite it in place.

@@ -1,6 +1,8 @@
 // Collects what arrives while the saver is waiting for the disk.
 import io
 import sockets
+import streams
+import system
 import tasks
 import unix
 
@@ -10,16 +12,23 @@ pub const signal_kinds: List<unix.SignalKind> = [:pwr, :usr1, :term, :int, :hup]
 const max_lines = 4096
 const max_bytes = 16 << 20
 
+// After a stop signal, these reads of 64 KB empty the largest pipe. They're counted, so that a
+// dashboard that goes on sending can't put off the stop.
+const last_reads = 16
+const last_read_wait = 10ms
+
 const activity = tasks.Notify.new()
 
 shared port Inbox = Arrivals {
   add_line,
   add_signal,
+  request_stop,
   end,
   pop_input,
   pop_signals,
   has_room,
   has_news,
+  is_stopping,
 }
 
 default Inbox = Arrivals {}
@@ -29,7 +38,11 @@ pub type Ending = stopped | input_failed
 pub type PowerSignal = warning(MonotonicTime) | restored(MonotonicTime)
 pub data Input { lines: List<List<u8>> = [], bytes: Int = 0, ending: Ending? = none }
 
-type Arrivals { input: Input = Input {}, signals: List<PowerSignal> = [] }
+type Arrivals {
+  input: Input = Input {},
+  signals: List<PowerSignal> = [],
+  has_stop_signal: Bool = false,
+}
 
 fn Arrivals.add_line(edit self, line: [u8]) {
   @input.lines.push(line)
@@ -39,6 +52,11 @@ fn Arrivals.add_line(edit self, line: [u8]) {
 
 fn Arrivals.add_signal(edit self, signal: PowerSignal) {
   @signals.push(signal)
+  activity.wake_all()
+}
+
+fn Arrivals.request_stop(edit self) {
+  @has_stop_signal = true
   activity.wake_all()
 }
 
@@ -60,14 +78,17 @@ fn Arrivals.has_news(self) -> Bool {
   not @signals.is_empty() or not @input.lines.is_empty() or @input.ending is not none
 }
 
-pub fn read_lines() {
-  io.each_stdin_line(line => {
-    if not activity.wait_until(() => Inbox.has_room()) {
-      fail io.error("standard input", :canceled)
-    }
+fn Arrivals.is_stopping(self) -> Bool { @has_stop_signal }
 
-    Inbox.add_line(line)
-  }) catch e {
+// Only this ends the input, so no line can come after the end.
+pub fn read_lines() {
+  var lines = streams.LineReader.new(system.no_limit), reads_left = last_reads
+  {
+    while lines.next(() => next_chunk(edit reads_left)) {
+      if not activity.wait_until(() => Inbox.has_room()) { return }
+      Inbox.add_line(lines.line())
+    }
+  } catch e {
     if tasks.is_canceled() { return }
     Log.line("dashsave: {e}")
     return Inbox.end(:input_failed)
@@ -76,13 +97,30 @@ pub fn read_lines() {
   Inbox.end(:stopped)
 }
 
+// A stop signal can overtake lines that were sent before it, so it ends the input only after them.
+fn next_chunk(edit reads_left: Int) -> List<u8>? {
+  if not Inbox.is_stopping() {
+    {
+      return tasks.cancel_when(io.read_stdin_chunk, () => {
+        _ = activity.wait_until(() => Inbox.is_stopping())
+      })
+    } catch io.Error { reason: :canceled, .. } {}
+  }
+
+  if reads_left == 0 { return none }
+  reads_left -= 1
+  tasks.limit_waits(last_read_wait, io.read_stdin_chunk) catch io.Error { reason: :busy, .. } {
+    none
+  }
+}
+
 // A signal's time is noted here, since the power is fading even while the saver is busy.
 pub fn listen(signals: sockets.SignalQueue) {
   while signals.next() is some(kind) {
     match kind {
       :pwr => Inbox.add_signal(:warning(Clock.monotonic()))
       :usr1 => Inbox.add_signal(:restored(Clock.monotonic()))
-      else => Inbox.end(:stopped)
+      else => Inbox.request_stop()
     }
   }
 }

@@ -136,16 +136,14 @@ fn Saver.is_all_saved(self) -> Bool {
 
 fn Saver.take_input(edit self) {
   input = inbox.collect_input()
-  if @ending is not none { return }
-
   for line in input.lines {
     @lines_read += 1
     @board.apply_line(line) catch e { say("refused {@lines_read} {e}") }
   }
 
-  @ending = input.ending
+  if input.ending is not none { @ending = input.ending }
   is_urgent = @schedule.power is :fading(_) and not input.lines.is_empty()
-  if is_urgent or @ending is not none { @schedule.request_round() }
+  if is_urgent or input.ending is not none { @schedule.request_round() }
 }
 
 // A line is acknowledged once the disk has its values, or says that it lacks them. So an item is
