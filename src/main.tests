@@ -3,6 +3,7 @@ import server/scenarios {
   CommandResult, HostProcess, becomes_true, power_loss, read_file_bytes, run_command,
   set_disk_fault, start_command, wait, write_file,
 }
+import unix
 import ./fixtures { example_items }
 
 with scenarios
@@ -208,6 +209,18 @@ test "what was skipped is saved if the power returns midway, or outlasts the war
     restored = next_start()
     expect restored[0] == "current odometer=9"
       and restored.count(line => line.starts_with("current")) == 6
+  })
+}
+
+test "a warning is heeded when it comes right after a dip" {
+  with_car(() => {
+    saver = saver_with(`{"odometer": 1}`)
+    for kind in [unix.SignalKind.pwr, :usr1, :pwr] { saver.signal(kind) }
+    wait(50ms)
+    saver.type_text(`{"odometer": 2}` + "\n")
+    wait(50ms)
+    power_loss()
+    expect next_start() == ["current odometer=2"]
   })
 }
 

@@ -63,6 +63,24 @@ cut_power
 expect_report '^current route '
 test "$(wc -c < report)" -gt 30000000
 
+# A dip that's over before the saver gets to run doesn't cost the next warning its window.
+start --window 300ms
+kill -STOP $saver
+sleep 0.1
+warn
+kill -USR1 $saver
+kill -CONT $saver
+await finished
+sleep 0.4
+echo '{"route": "work"}' >&3
+await 'acknowledged 1'
+warn
+echo '{"odometer": 2}' >&3
+await 'acknowledged 2'
+sleep 0.2
+cut_power
+expect_report '^current route .* "work"$'
+
 # A full output pipe doesn't hold up a save, and a second saver is kept out.
 start
 yes nonsense | head -n 20000 >&3
