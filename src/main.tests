@@ -224,6 +224,41 @@ test "a warning is heeded when it comes right after a dip" {
   })
 }
 
+type PowerChange = fades | returns
+type Flicker = List<PowerChange> where 1 <= it.size <= 4
+type Flickers = List<(Flicker, u8)> where 1 <= it.size <= 3  // too few to outlast a warning
+
+// Sends a flicker's signals at once. Linux hands over those that are pending by their numbers.
+fn flicker(saver: HostProcess, changes: Flicker, is_by_number: Bool) {
+  for change in if is_by_number { changes.sorted_by(each => each is :fades) } else { changes } {
+    saver.signal(if change is :fades { :pwr } else { :usr1 })
+  }
+}
+
+test "however the power flickers, no warning is missed, and a new one gets the whole window" (
+  flickers: Flickers,
+  is_by_number: Bool,
+) {
+  with_car(() => {
+    saver = saver_with(`{"odometer": 1}`)
+    var is_fading = false
+    for (changes, pause) in flickers {
+      flicker(saver, changes, is_by_number)
+      is_fading = changes.last() == :fades
+      wait(10ms + 1ms * pause)
+    }
+
+    if not is_fading { saver.signal(:pwr) }
+    wait(150ms)
+    saver.type_text(`{"odometer": 2, "radio": 2}` + "\n")
+    wait(40ms)
+    power_loss()
+    restored = next_start()
+    expect restored[0] == "current odometer=2"
+    if not is_fading { expect restored[1] == "current radio=2" }
+  })
+}
+
 test "a large routine save gives way to a warning" {
   with_car(() => {
     saver = busy_saver()
