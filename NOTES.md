@@ -43,8 +43,10 @@ the saver refuses to start.
   the restored value, it isn't written again, and keeps its time. Being older doesn't make an item
   changed: it isn't planned or listed after `finished without`, and doesn't change the exit code.
 - A warning that follows a return of power gets the whole window.
-- A repeated warning doesn't move the deadline. A saver that's still alive a second after the
-  deadline takes the power to be back.
+- If a warning and a return of power both come before the saver sees either, their order is unknown.
+  It takes them as a new warning, and gives the next warning a whole window too.
+- Any other repeated warning doesn't move the deadline. A saver that's still alive a second after
+  the deadline takes the power to be back.
 - An optional save that's under way gives way to a warning after at most 256 KB more.
 - A stop during a warning keeps to the plan, and saves the rest only once the power is back.
 - A stop signal first takes in the input that's waiting, up to 1 MB, which is the most that a pipe

@@ -114,14 +114,22 @@ fn next_chunk(edit reads_left: Int) -> List<u8>? {
   }
 }
 
-// A signal's time is noted here, since the power is fading even while the saver is busy.
+// Signals that wait together have no order, and their repeats are merged. So a warning and a return
+// that are found together are taken as a new warning, though the power may be back. The warning
+// after that is then a new one too.
 pub fn listen(signals: sockets.SignalQueue) {
-  while signals.next() is some(kind) {
-    match kind {
-      :pwr => Inbox.add_signal(:warning(Clock.monotonic()))
-      :usr1 => Inbox.add_signal(:restored(Clock.monotonic()))
-      else => Inbox.request_stop()
-    }
+  var may_be_back = false
+  while signals.next() is some(first) {
+    // The time is noted here, since the power is fading even while the saver is busy.
+    now = Clock.monotonic()
+    var kinds: List<unix.SignalKind> = [first]
+    while signals.next(wait: 0s) is some(kind) { kinds.push(kind) }
+
+    (is_warned, is_restored) = (kinds.has(:pwr), kinds.has(:usr1))
+    if is_restored or (is_warned and may_be_back) { Inbox.add_signal(:restored(now)) }
+    if is_warned { Inbox.add_signal(:warning(now)) }
+    if is_warned or is_restored { may_be_back = is_warned and is_restored }
+    if kinds.any(kind => kind is not :pwr | :usr1) { Inbox.request_stop() }
   }
 }
 
