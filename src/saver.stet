@@ -1,4 +1,5 @@
 // The running saver. One task owns the state, and takes in changes only between saves.
+import json
 import sockets
 import tasks
 import ./dashboard { Dashboard }
@@ -74,6 +75,9 @@ fn Saver.work(edit self) {
       and board == saver.board
       and identical(timings, saver.store.timings)
   }
+
+  // A line may take longer to parse than a warning lasts, so this task never does that.
+  claim never uses json.parse
 
   // The sleep lets the other tasks hand over what has just arrived.
   while tasks.sleep(0s) is :woke {
