@@ -48,6 +48,8 @@ the saver refuses to start.
 - Any other repeated warning doesn't move the deadline. A saver that's still alive a second after
   the deadline takes the power to be back.
 - An optional save that's under way gives way to a warning after at most 256 KB more.
+- Saving goes on while a line is read and parsed. Its changes, and those of later lines, count from
+  when that's done.
 - A stop during a warning keeps to the plan, and saves the rest only once the power is back.
 - A stop signal first takes in the input that's waiting, up to 1 MB, which is the most that a pipe
   holds. Lines that are sent after it may be left.

@@ -124,16 +124,27 @@ pub fn Dashboard.new(items: [Item], saved: [Text], lost: [Bool]) -> Dashboard {
   Dashboard { cells }
 }
 
-// Takes a line such as {"odometer": 1201, "trip": 34}, whose changes all happen at one moment.
-pub fn Dashboard.apply_line(edit self, line: [u8]) {
+pub data Member { name: Text, value: Text }
+
+// A line of input, such as {"odometer": 1201, "trip": 34}.
+pub type Line = members(List<Member>) | not_an_object
+
+pub fn parse(text: [u8]) -> Line {
+  document = json.parse(text) catch _ { return :not_an_object }
+  members = document.root().as_object() else return :not_an_object
+  :members(members.map(member => Member { name: member.name, value: member.value.json() }))
+}
+
+// A line's changes all happen at one moment.
+pub fn Dashboard.apply_line(edit self, line: Line) {
   claim if fails { identical(self, old self) }
   claim if succeeds {
-    last Dashboard.parse(_, parsed) returned values
-      and parsed == line
+    last Dashboard.values_in(_, given) returned values
+      and given == line
       and is_applied(values, old @cells, @cells)
   }
 
-  @apply(@parse(line))
+  @apply(@values_in(line))
 }
 
 // A named item has its new value and is no longer lost. Any other item is just as it was.
@@ -156,14 +167,13 @@ spec fn is_acceptable(cell: Cell, value: Str) -> Bool {
 }
 
 // Returns a value for each item, which is none if the line doesn't name it.
-fn Dashboard.parse(self, line: [u8]) -> List<Text?> {
-  document = json.parse(line) catch _ { fail Refusal.not_an_object }
-  members = document.root().as_object() else fail Refusal.not_an_object
+fn Dashboard.values_in(self, line: Line) -> List<Text?> {
+  :members(members) = line else fail Refusal.not_an_object
   var values: List<Text?> = List.filled(@cells.size, none)
   for member in members {
     name = member.name
     at = @cells.find_where(cell => cell.item.name == name) else fail Refusal.unknown(name)
-    values[at] = member.value.json()
+    values[at] = member.value
   }
 
   values

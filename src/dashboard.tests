@@ -2,7 +2,7 @@ import ./fixtures { new_dashboard }
 
 test "only the changed items of a group are written" {
   var board = new_dashboard()
-  board.apply_line(`{"odometer": 12, "trip_fuel": 0.5, "radio": "Jazz FM"}`)
+  board.apply_line(parse(`{"odometer": 12, "trip_fuel": 0.5, "radio": "Jazz FM"}`))
   expect board.changes_in(0)
     == [Change { position: 0, value: "12" }, Change { position: 2, value: "0.5" }]
 
@@ -13,31 +13,33 @@ test "only the changed items of a group are written" {
 
 test "an item that goes back to its saved value is unchanged" {
   var board = new_dashboard()
-  board.apply_line(`{"radio": 1}`)
+  board.apply_line(parse(`{"radio": 1}`))
   board.confirm(7)
-  board.apply_line(`{"radio": 2}`)
-  board.apply_line(`{"radio": 1}`)
+  board.apply_line(parse(`{"radio": 2}`))
+  board.apply_line(parse(`{"radio": 1}`))
   expect not board.changed().has(true)
 }
 
 test "the odometer can't go down, whether or not it's saved" {
   var board = new_dashboard()
-  board.apply_line(`{"odometer": 10}`)
+  board.apply_line(parse(`{"odometer": 10}`))
   if each(false, true) { board.confirm(0) }
-  expect board.apply_line(`{"odometer": 9}`) fails :would_fall("odometer")
-  board.apply_line(`{"odometer": 10}`)
-  board.apply_line(`{"odometer": 9999999999999999}`)
+  expect board.apply_line(parse(`{"odometer": 9}`)) fails :would_fall("odometer")
+  board.apply_line(parse(`{"odometer": 10}`))
+  board.apply_line(parse(`{"odometer": 9999999999999999}`))
 
   value = each("-1", "10.5", "1e20", `"11"`, "null")
-  expect board.apply_line("\{\"odometer\": {value}}") fails :not_a_count("odometer")
+  expect board.apply_line(parse("\{\"odometer\": {value}}")) fails :not_a_count("odometer")
 }
 
 test "a line with a mistake in it changes nothing" {
   var board = new_dashboard()
-  expect board.apply_line(each(`{"seat": 1`, "[1]", "")) fails :not_an_object
-  expect board.apply_line(`{"seat": 1, "horn": 2}`) fails :unknown("horn")
-  expect board.apply_line(`{"seat": 1, "seat": 2}`) fails :not_an_object
-  expect board.apply_line(`{"odometer": 1, "trip": 12345678901234567}`) fails :too_large("trip")
+  expect board.apply_line(parse(each(`{"seat": 1`, "[1]", ""))) fails :not_an_object
+  expect board.apply_line(parse(`{"seat": 1, "horn": 2}`)) fails :unknown("horn")
+  expect board.apply_line(parse(`{"seat": 1, "seat": 2}`)) fails :not_an_object
+  expect board.apply_line(parse(`{"odometer": 1, "trip": 12345678901234567}`)) fails :too_large(
+    "trip"
+  )
   expect board == new_dashboard()
 }
 
@@ -51,7 +53,7 @@ test "a line reaches just the items that it names" (values: [u8?; 4], is_reverse
   }
 
   if is_reversed { members.reverse() }
-  board.apply_line("\{{members.join(", ")}}")
+  board.apply_line(parse("\{{members.join(", ")}}"))
   for at, cell in board.cells {
     expect cell.live() == if values[at] is some(value) { "\{\"trip\":{value}}" } else { "0" }
     expect cell.is_lost == (values[at] is none)

@@ -1,16 +1,20 @@
 // Collects what arrives while the saver is waiting for the disk.
+import cores
 import io
 import sockets
 import streams
 import system
 import tasks
 import unix
+import ./dashboard { Line }
 
 pub const signal_kinds: List<unix.SignalKind> = [:pwr, :usr1, :term, :int, :hup]
 
 // Beyond either of these, input waits in its pipe.
 const max_lines = 4096
 const max_bytes = 16 << 20
+
+const long_line_bytes = 4096
 
 // After a stop signal, these reads of 64 KB empty the largest pipe. They're counted, so that a
 // dashboard that goes on sending can't put off the stop.
@@ -36,7 +40,7 @@ default Inbox = Arrivals {}
 pub type Ending = stopped | input_failed
 
 pub type PowerSignal = warning(MonotonicTime) | restored(MonotonicTime)
-pub data Input { lines: List<List<u8>> = [], bytes: Int = 0, ending: Ending? = none }
+pub data Input { lines: List<Frozen<Line>> = [], bytes: Int = 0, ending: Ending? = none }
 
 type Arrivals {
   input: Input = Input {},
@@ -44,9 +48,9 @@ type Arrivals {
   has_stop_signal: Bool = false,
 }
 
-fn Arrivals.add_line(edit self, line: [u8]) {
+fn Arrivals.add_line(edit self, line: Frozen<Line>, bytes: Size) {
   @input.lines.push(line)
-  @input.bytes += line.size
+  @input.bytes += bytes
   activity.wake_all()
 }
 
@@ -86,7 +90,8 @@ pub fn read_lines() {
   {
     while lines.next(() => next_chunk(edit reads_left)) {
       if not activity.wait_until(() => Inbox.has_room()) { return }
-      Inbox.add_line(lines.line())
+      line = parse(lines.line()) else return
+      Inbox.add_line(line, lines.line().size)
     }
   } catch e {
     if tasks.is_canceled() { return }
@@ -95,6 +100,13 @@ pub fn read_lines() {
   }
 
   Inbox.end(:stopped)
+}
+
+// A long line is parsed by another thread, so that signals and saves needn't wait for it. Returns
+// none if the task is canceled.
+fn parse(text: [u8]) -> Frozen<Line>? {
+  if text.size < long_line_bytes { return Frozen.of(dashboard.parse(text)) }
+  cores.compute(() => Frozen.of(dashboard.parse(text)))
 }
 
 // A stop signal can overtake lines that were sent before it, so it ends the input only after them.

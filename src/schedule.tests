@@ -1,4 +1,5 @@
 import ./catalog { Item }
+import ./dashboard { parse }
 import ./fixtures { new_dashboard, unset_dashboard }
 
 // A saver with a window of 100 ms, whose saves have been taking 24 ms and so are allowed 30.
@@ -6,7 +7,7 @@ type Bench { board: Dashboard, timings: Timings, schedule: Schedule, now: Monoto
 
 fn Bench.new() -> Bench {
   var board = new_dashboard(), timings = Timings.new()
-  board.apply_line(`{"radio": 1, "route": 1, "seat": 1, "fault_codes": 1, "odometer": 1}`)
+  board.apply_line(parse(`{"radio": 1, "route": 1, "seat": 1, "fault_codes": 1, "odometer": 1}`))
   timings.record(1, 24ms)
   now = Clock.monotonic()
   Bench { board, timings, schedule: Schedule.new(100ms, 1m, now), now }
@@ -60,7 +61,7 @@ test "a warning saves what fits, by how long its own saves take" {
 test "an unchanged odometer doesn't make its group essential" {
   var bench = warned()
   _ = bench.save(took: 0s)
-  bench.board.apply_line(`{"trip": 2, "fault_codes": 2}`)
+  bench.board.apply_line(parse(`{"trip": 2, "fault_codes": 2}`))
   bench.schedule.request_round()
   expect bench.save(took: 99ms) == "fault_codes"
 }
@@ -71,7 +72,7 @@ test "power that returns lifts the deadline, and the next warning starts over" {
   expect bench.schedule.restore_power(bench.now)
   expect bench.save(count: 1) == "route"
 
-  bench.board.apply_line(`{"odometer": 2}`)
+  bench.board.apply_line(parse(`{"odometer": 2}`))
   expect bench.schedule.warn(bench.now)
   expect bench.save() == "odometer radio"
 }
@@ -82,13 +83,13 @@ test "a save that's under way when the power changes leaves its group a turn in 
   expect bench.schedule.restore_power(bench.now)
   if each(false, true) { expect bench.schedule.warn(bench.now) }
   bench.finish(under_way, 1ms, succeeded: true)
-  bench.board.apply_line(`{"trip": 2}`)
+  bench.board.apply_line(parse(`{"trip": 2}`))
   expect bench.save(took: 1ms) == "fault_codes odometer seat route radio"
 }
 
 test "an essential save doesn't give way to a warning, even if it carries optional items" {
   var bench = Bench.new()
-  bench.board.apply_line(`{"trip": 1}`)
+  bench.board.apply_line(parse(`{"trip": 1}`))
   bench.now += 1m
   :save(routine) = bench.next() else panic("the odometer has changed")
   expect routine.has_optional and bench.schedule.warn(bench.now)
@@ -98,7 +99,7 @@ test "an essential save doesn't give way to a warning, even if it carries option
 test "an odometer that changes again follows the other essential items, and not the optional ones" {
   var bench = warned()
   expect bench.save(count: 1, took: 1ms) == "odometer"
-  bench.board.apply_line(`{"odometer": 2}`)
+  bench.board.apply_line(parse(`{"odometer": 2}`))
   bench.schedule.request_round()
   expect bench.save(took: 1ms) == "fault_codes odometer seat route radio"
 }
@@ -107,16 +108,16 @@ test "essential items that keep changing take turns, even past the deadline" {
   var bench = warned()
   for value in 2..12 {
     expect bench.save(count: 1) == if value % 2 == 0 { "odometer" } else { "fault_codes" }
-    bench.board.apply_line("\{\"odometer\": {value}, \"fault_codes\": {value}}")
+    bench.board.apply_line(parse("\{\"odometer\": {value}, \"fault_codes\": {value}}"))
   }
 }
 
 test "essential changes that come during an optional save go by importance" {
   var bench = warned()
   expect bench.save(count: 2, took: 1ms) == "odometer fault_codes"
-  bench.board.apply_line(`{"odometer": 2}`)
+  bench.board.apply_line(parse(`{"odometer": 2}`))
   expect bench.save(count: 2, took: 1ms) == "odometer seat"
-  bench.board.apply_line(`{"odometer": 3, "fault_codes": 3}`)
+  bench.board.apply_line(parse(`{"odometer": 3, "fault_codes": 3}`))
   expect bench.save(took: 1ms) == "odometer fault_codes route radio"
 }
 
@@ -125,14 +126,14 @@ test "fault codes that change again still go ahead of a trip, if both won't fit"
   expect bench.save(count: 1, took: 1ms) == "odometer"
   (took, saved) = each((39ms, "odometer fault_codes"), (40ms, "fault_codes odometer"))
   expect bench.save(count: 1, took: took) == "fault_codes"
-  bench.board.apply_line(`{"odometer": 2, "trip": 2, "fault_codes": 2}`)
+  bench.board.apply_line(parse(`{"odometer": 2, "trip": 2, "fault_codes": 2}`))
   expect bench.save(count: 2) == saved
 }
 
 test "a new essential value gets three tries of its own, and a repeated one doesn't" {
   var bench = warned()
   _ = bench.save(count: 6, took: 1ms, succeeded: false)
-  bench.board.apply_line(`{"odometer": 2, "fault_codes": 1}`)
+  bench.board.apply_line(parse(`{"odometer": 2, "fault_codes": 1}`))
   expect bench.save(count: 4, took: 1ms, succeeded: false) == "odometer odometer odometer seat"
 }
 
@@ -165,7 +166,7 @@ test "in a warning, nothing goes ahead of an essential change until it's saved o
     is_warned = bench.schedule.power is :fading(_)
     match event {
       :change(item) => {
-        bench.board.apply_line("\{\"{item.name}\": {at + 2}}")
+        bench.board.apply_line(parse("\{\"{item.name}\": {at + 2}}"))
         bench.schedule.request_round()
         if item is :odometer { owed[0] = 3 }
         if item is :fault_codes { owed[3] = 3 }
@@ -201,7 +202,7 @@ fn board_with(writes: [Write]) -> Dashboard {
   }
 
   var board = unset_dashboard(items)
-  board.apply_line("\{{members.join(", ")}}")
+  board.apply_line(parse("\{{members.join(", ")}}"))
   board
 }
 
