@@ -86,6 +86,8 @@ fn Arrivals.is_stopping(self) -> Bool { @has_stop_signal }
 
 // Only this ends the input, so no line can come after the end.
 pub fn read_lines() {
+  claim never uses Log  // It would stop every task while standard error is full.
+
   var lines = streams.LineReader.new(system.no_limit), reads_left = last_reads
   {
     while lines.next(() => next_chunk(edit reads_left)) {
