@@ -60,4 +60,5 @@ the saver refuses to start.
   leave the new file alone. A replacement in the middle of a save may go unnoticed.
 - While a saver runs, another saver or a report on its folder gives up after 2 s.
 - Standard output never holds up a save. Past 100,000 unread lines, more are dropped and then counted
-  in a `dropped N lines`. At the exit, the reader gets 5 s to catch up.
+  in a `dropped N lines`. At the exit, the reader gets 5 s to catch up, and the saver is gone
+  within 12 s. But an error message waits for room on standard error.

@@ -48,6 +48,7 @@ new values, which all change at one moment. While the power is steady, it saves 
 | `power returned`, `power outlasted the warning` | The warning is over |
 
 It exits with 1 after an error or if a change couldn't be saved, and with 2 for a wrong command line.
+If all is saved but its reader has stalled partway through the output, it exits with 101.
 
 ## How it works
 - **One file of fixed size has two places for each item** (src/image.stet). A save writes the changed

@@ -37,7 +37,7 @@ shared port Inbox = Arrivals {
 
 default Inbox = Arrivals {}
 
-pub type Ending = stopped | input_failed
+pub type Ending = stopped | input_failed(io.Error)
 
 pub type PowerSignal = warning(MonotonicTime) | restored(MonotonicTime)
 pub data Input { lines: List<Frozen<Line>> = [], bytes: Int = 0, ending: Ending? = none }
@@ -97,8 +97,8 @@ pub fn read_lines() {
     }
   } catch e {
     if tasks.is_canceled() { return }
-    Log.line("dashsave: {e}")
-    return Inbox.end(:input_failed)
+    io.Error(failure) = e else panic("a line may have any length")
+    return Inbox.end(:input_failed(failure))
   }
 
   Inbox.end(:stopped)

@@ -350,6 +350,7 @@ test "input that can't be read is an error, though what came before it is saved"
     Stdin.read.answer_next(:failed(:other))
     saver.type_text(`{"odometer": 2}` + "\n")
     expect saver.wait_for_exit(5s) == 1
+    expect saver.stderr().starts_with(`dashsave: "standard input": `)
     expect next_start() == ["current odometer=2"]
   })
 }

@@ -37,6 +37,8 @@ pub fn print_lines() {
   var has_complained = false
   while activity.wait_for_item(() => Outbox.pop_all()) is :ok(text) {
     io.write_stdout(text) catch e {
+      // The reader is only slow, and standard error may be the same pipe.
+      if tasks.is_canceled() { return }
       if not has_complained { Log.line("dashsave: output was lost: {e}") }
       has_complained = true
     }

@@ -38,6 +38,7 @@ pub fn run(folder: Path, window: Duration, interval: Duration) -> Bool {
         var saver = Saver.start(folder, window, interval)
         saver.work()
         outbox.flush()
+        if saver.ending is some(:input_failed(e)) { Log.line("dashsave: {e}") }
         saver.ending == :stopped and saver.is_all_saved()
       },
       () => {
