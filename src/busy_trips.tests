@@ -236,7 +236,11 @@ fn Trip.end(edit self, ending: Ending) {
   if ending is :cut_after_recovery {
     @play(:disk_recovers)
     @begin_round()
-    wait(300ms)
+
+    // A flicker may be taken for a warning, so this return of power comes by itself.
+    wait(20ms)
+    @play(:power_back)
+    wait(280ms)
   }
 
   if ending is :cut | :cut_after_recovery { power_loss() } else { kill() }

@@ -224,6 +224,18 @@ test "a warning is heeded when it comes right after a dip" {
   })
 }
 
+test "a dip that's taken for a warning has the rest saved once that's outlasted" {
+  with_car(() => {
+    saver = busy_saver()
+    for kind in [unix.SignalKind.pwr, :usr1] { saver.signal(kind) }
+    wait(1150ms)
+    expect story(saver).ends_with("saved radio\nfinished without route")
+    wait(300ms)
+    expect story(saver).ends_with("power outlasted the warning\nsaved route")
+    power_loss()
+  })
+}
+
 type PowerChange = fades | returns
 type Flicker = List<PowerChange> where 1 <= it.size <= 4
 type Flickers = List<(Flicker, u8)> where 1 <= it.size <= 3  // too few to outlast a warning
