@@ -7,6 +7,18 @@
 - **Should a routine write of an essential item and a large optional one give way to a warning?**
   It counts as essential and is under way, so it's taken to finish. Other essential items wait for
   it, and may miss the deadline.
+- **Should an optional save that a warning planned give way to a new essential change?** It's taken
+  to finish, so the change waits for all of it, and is lost if the save overruns the deadline.
+- **Is a second warning a new one if the first's deadline has passed, and no return was signaled?**
+  Until a second after that deadline it's taken as a repeat, so it saves no optional item.
+- **Should damage to an optional item cost the odometer?** One bad byte in any value that both
+  indexes use makes the saver refuse to start. It could restore the other groups instead.
+- **Should a saver start on a full disk?** It refuses, since it can't copy the state, so nothing of
+  that trip is saved.
+- **How many items must it hold, and how large?** It's taken to be hundreds, of up to some tens of
+  MB. Each save writes about 20 bytes of index for every item, changed or not. The estimates leave
+  out planning, which takes 0.5 ms a save with 1,000 changed groups and 50 ms with 10,000. Copying a
+  large value can hold up a warning by 1 ms for each MB.
 
 ## Rules that must always hold
 1. My odometer never comes back lower than the last value that was confirmed as saved.

@@ -76,7 +76,8 @@ Proved:
 
 These stop at the disk. They're about the calls that a save makes, and about the bytes that a start
 reads, and no proof joins the two. That assumes a disk that keeps what it has synced and whose torn
-writes stay inside their 4 KB blocks, and that no torn write matches its checksum.
+writes stay inside their 4 KB blocks, that no torn write matches its checksum, and that no other
+program changes the file. Noticing a file that has been replaced is only tested.
 
 ### Items and confirmations
 Proved:
@@ -93,8 +94,8 @@ Proved:
   that's current in that index isn't lost, and has the length and checksum of its latest value.
 - The report calls an item current or older as the restored index does, with its restored value.
 
-Reading a line's JSON into values is only tested, as are the names and numbers after `saved` and
-`acknowledged`.
+Reading a line's JSON and matching its names to items are only tested, as are the names and numbers
+after `saved` and `acknowledged`.
 
 ### The order of saves
 Proved:
@@ -115,9 +116,9 @@ Proved:
 - A plan leaves a group out just when that's optional and doesn't fit after those ahead of it, and
   a plan that's expected to overrun has no optional group.
 
-No proof says that anything happens in time. These are only tested: measuring a save, taking in input
-and signals between saves, when rounds begin, following the plan's order within each kind, essential
-groups taking turns, and a large save giving way.
+No proof says that anything happens in time. These are only tested: measuring a save, which signals
+count as a new warning, taking in input between saves and before a stop, when rounds begin, following
+the plan's order within each kind, essential groups taking turns, and a large save giving way.
 
 ### The whole program
 That the rules in NOTES.md hold from one start to the next is only tested. The real main runs on a
@@ -127,7 +128,8 @@ simulated machine, with kills, power cuts and failing syncs.
 - src/busy_trips.tests adds a second essential item, saves in several pieces, saves that give way,
   and garbled writes. Its model also checks the contents and the order of every save, that "older"
   is true, and that power which returns leaves nothing unsaved.
-- test/run.sh tries the built program with real signals, pipes and locks. No real power was cut.
+- The scripts in test/ try the built program with real signals, pipes and locks, a long line and a
+  stalled reader. No real power was cut.
 
-Two things are checked at run time: the checksums at every start, and that an index fits its place,
-before each one is written.
+The checksums are checked at every start. Before each save, the saver checks that the file still has
+its last index, and that the next one fits its place.
