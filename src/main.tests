@@ -600,3 +600,37 @@ test "a lost item stays older when one that's related to it is saved" {
     expect next_start() == ["current seat=3", "older mirrors=2"]
   })
 }
+
+// Warns a saver whose syncs take 90 ms, and sends it a line every 5 ms until the power is cut.
+fn saves_while_busy(cut_at: Duration, line: fn(Int) -> Text) -> List<Text> {
+  set_disk_fault(:slow(86ms))
+  saver = saver_with(`{"odometer": 100, "trip": 5, "fault_codes": [0]}`)
+  saver.signal(:pwr)
+  for count in 1..=cut_at.ms() / 5 {
+    saver.type_text("{line(count)}\n")
+    wait(5ms)
+  }
+
+  power_loss()
+  saves(saver)
+}
+
+test "fault codes that keep changing leave the odometer and its trip the second save" {
+  with_car(() => {
+    expect saves_while_busy(200ms, count => "\{\"fault_codes\": [{count}]}")
+      == ["fault_codes", "odometer=100 trip"]
+    expect next_start()[..2] == ["current odometer=100", "current trip=5"]
+  })
+}
+
+test "fault codes and an odometer that both keep changing are saved by turns" {
+  with_car(() => {
+    saved = saves_while_busy(
+      600ms,
+      count => "\{\"fault_codes\": [{count}], \"odometer\": {100 + count}, \"trip\": {5 + count}}",
+    )
+
+    expect saved.map(save => save.cut('=').0).join(" ")
+      == "fault_codes odometer fault_codes odometer fault_codes odometer"
+  })
+}
