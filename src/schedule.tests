@@ -232,3 +232,42 @@ test "optional items never make a write of only essential ones miss the deadline
     expect steps.map(step => writes[step.candidate.group / 2].importance).reversed().is_sorted()
   }
 }
+
+type Group = Int where 0 <= it <= 2
+type Pause = Int where 0 <= it <= 60
+
+type Happening = change(Group, is_essential: Bool) | change_all | save(succeeded: Bool, took: Pause)
+
+test "in a warning, no group has another turn until each waiting one has had a turn since its last" (
+  writes: [Write; 3],
+  happenings: List<Happening>,
+) {
+  var bench = Bench { ..warned(), board: board_with(writes) }
+  var turns = List<Int>(), failed_tries = [0, 0, 0]
+  for at, happening in happenings {
+    match happening {
+      :change(group, is_essential) =>
+        bench.change(if is_essential { "e{group}" } else { "o{group}" }, -at)
+      :change_all => for group in 0..3 { bench.change("e{group}", -at) }
+      :save(succeeded, took) => {
+        :save(candidate) = bench.next() else continue
+        group = candidate.group / 2
+        if turns.find_last_where(each => each == group) is some(last) {
+          for cell in bench.board.cells {
+            is_waiting = cell.item.essential and cell.is_changed() and cell.failed_saves < 3
+            if is_waiting { expect turns[last..].has(cell.group / 2) }
+          }
+        }
+
+        bench.finish(candidate, 1ms * took, succeeded)
+        failed_tries[group] = if succeeded { 0 } else { (failed_tries[group] + 1) % 3 }
+        if failed_tries[group] == 0 { turns.push(group) }
+      }
+    }
+  }
+}
+
+fn Bench.change(edit self, name: Str, value: Int) {
+  @board.apply_line(parse("\{\"{name}\": {value}}"))
+  @schedule.request_round()
+}
