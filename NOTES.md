@@ -1,9 +1,8 @@
 # Notes
 
 ## Open questions about the spec
-- **May an essential item that keeps changing take the window from another essential one?** It's
-  taken not to: they take turns, whatever their importance. But when they don't all fit, one that
-  keeps changing can hold back a write that carries optional items until the warning is over.
+- **Is a save of only optional items a turn for its group?** It's taken to be. So once a warning has
+  saved the trip alone, a later reading of its related odometer waits for a second turn.
 - **Should a routine write of an essential item and a large optional one give way to a warning?**
   It counts as essential and is under way, so it's taken to finish. Other essential items wait for
   it, and may miss the deadline.
@@ -30,6 +29,7 @@
    one, however many starts ago that was.
 6. An optional item is left out only if recent write times say that it won't fit.
 7. If the power returns midway, nothing is lost, and the next warning works like the first.
+8. During a warning, no group has two turns while another's essential change waits for one.
 
 A disk that spoils synced data is outside these promises. Damage to the latest save looks like a
 torn write, so the save before it is restored, with a `note` line in the report. If neither is whole,
@@ -43,9 +43,12 @@ the saver refuses to start.
   group's turn in that round.
 - During a warning, an essential change doesn't wait for a round, even if that takes the whole
   window. Each new value is attempted until it's saved or has failed three tries.
-- Related changes go in one write, which is essential if any of them is. When the waiting essential
-  writes aren't all expected to fit in the time left, those that hold only essential items go first,
-  even if they've just had a turn, and then those that also carry optional ones. None is skipped.
+- Related changes go in one write, which is essential if any of them is.
+- During a warning, essential groups take turns, whatever their importance and whatever they carry.
+  None gets another until each other waiting one has had a turn since its last. A turn is over once
+  its group is saved, or has failed three tries.
+- First turns go by importance. But when the waiting essential writes aren't all expected to fit in
+  the time left, those that hold only essential items have theirs first. None is skipped.
 - Importance is a rank. Several lesser items never push out a more important one that fits.
 - A group ranks as its highest changed item. Of two that rank alike, the quicker goes first.
 - An estimate comes from the median of the last five small saves and of the last five large ones,

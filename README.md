@@ -103,6 +103,9 @@ Proved:
 - With any power, while a changed essential item still has its turn in the round (see NOTES.md), the
   next action is to save a group that has a changed essential item. During a warning that also holds
   after its turn, until three failed saves have been counted for it.
+- During a warning, such a change waits for no group that has had a turn since its own last one. A
+  group that's saved, or fails its third try, goes behind all of the others. Only that, or a change
+  in the power, alters their order.
 - A save uses up only its own group's tries. A warning or a return of power gives every group three
   new ones, and every warning gets the same window.
 - The schedule picks no save only when each change that still has its turn is optional, and its
@@ -110,15 +113,15 @@ Proved:
 - In a plan, a group is essential if one of its changed items is. Its importance is that of its
   highest changed item, and its cost is the estimate for its changed bytes. An estimate comes from
   the medians of the recorded timings, plus a quarter.
-- Given each group's rank and estimate, a plan puts essential groups first. If those don't all fit,
-  the ones with no optional change lead. Each kind goes by importance, except that groups which have
-  just had a turn follow the rest of their kind.
+- Given each group's rank and estimate, a plan puts essential groups first, in the order of their
+  last turns. Of those that have had none, the ones with no optional change lead if they don't all
+  fit. Otherwise it goes by importance.
 - A plan leaves a group out just when that's optional and doesn't fit after those ahead of it, and
   a plan that's expected to overrun has no optional group.
 
 No proof says that anything happens in time. These are only tested: measuring a save, which signals
 count as a new warning, taking in input between saves and before a stop, when rounds begin, following
-the plan's order within each kind, essential groups taking turns, and a large save giving way.
+the plan's order within each kind, and a large save giving way.
 
 ### The whole program
 That the rules in NOTES.md hold from one start to the next is only tested. The real main runs on a

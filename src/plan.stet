@@ -6,7 +6,7 @@ pub data Candidate {
   group: Size,
   is_essential: Bool,
   has_optional: Bool,
-  is_repeat: Bool = false,  // it has just had a turn, and has changed again
+  last_turn: Int = 0,  // its number in this warning, or 0 if the group has had none
   importance: u32,
   cost: Cost,
 }
@@ -16,8 +16,8 @@ pub data Step { candidate: Candidate, is_chosen: Bool }
 // Time `is_short` if the essential groups aren't all expected to fit.
 fn outranks(a: Candidate, b: Candidate, is_short: Bool) -> Bool {
   if a.is_essential != b.is_essential { return a.is_essential }
+  if a.is_essential and a.last_turn != b.last_turn { return a.last_turn < b.last_turn }
   if is_short and a.has_optional != b.has_optional { return b.has_optional }
-  if a.is_repeat != b.is_repeat { return b.is_repeat }
   if a.importance != b.importance { return a.importance > b.importance }
   a.cost < b.cost
 }
@@ -30,8 +30,8 @@ spec fn micros_spent(steps: [Step]) -> Int {
 pub fn choose(candidates: [Candidate], time_left: Duration) -> List<Step> {
   claim is_permutation(result.map(step => step.candidate), candidates)
 
-  // Essential groups come first. If they don't all fit, those with no optional item lead. Within
-  // each kind repeats come last, and otherwise the more important groups come first.
+  // Essential groups come first, in the order of their last turns. Of those that have had none, the
+  // ones with no optional item lead if they don't all fit. Otherwise importance decides.
   claim every later in 0..result.size {
     every earlier in 0..later {
       is_in_order(
@@ -87,10 +87,10 @@ spec fn essentials_fit(candidates: [Candidate], time_left: Duration) -> Bool {
 spec fn is_in_order(first: Candidate, second: Candidate, do_all_fit: Bool) -> Bool {
   if first.is_essential != second.is_essential {
     first.is_essential
+  } else if first.is_essential and first.last_turn != second.last_turn {
+    first.last_turn < second.last_turn
   } else if not do_all_fit and first.has_optional != second.has_optional {
     second.has_optional
-  } else if first.is_repeat != second.is_repeat {
-    second.is_repeat
   } else {
     first.importance >= second.importance
   }

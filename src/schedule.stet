@@ -7,8 +7,8 @@
 import ./dashboard { Cell, Dashboard }
 import ./plan { Candidate, Step }
 import ./timings { Timings }
+import ./turns { Turns, tries_per_turn }
 
-const attempts_per_round = 3
 const mark_retry_delay = 1s
 
 // A saver that's still running this long after the deadline takes the power to be back.
@@ -24,14 +24,18 @@ pub type Schedule {
   interval: Duration,
   pub readonly power: Power = :steady,
   attempts: Map<Size, Int>? = none,  // used by each group in this round, or none between rounds
-  served: Set<Size> = Set(),         // the essential groups that the latest saves were for
+  turns: Turns = Turns.new(),        // taken in this warning, in any of its rounds
   has_picked: Bool = false,          // whether this round has picked a save yet
   next_round: MonotonicTime,
   next_mark: MonotonicTime,
 }
   // Every warning gets the same window, and only a change in the power moves the deadline.
   claim every method { @window == old @window }
-  claim every method except [warn, restore_power] { @power == old @power }
+  claim every method except [warn, restore_power, change_power] { @power == old @power }
+  // Only a save that's over, or a change in the power, alters whose turn is next.
+  claim every method except [warn, restore_power, change_power, record_save] {
+    identical(@turns, old @turns)
+  }
 
 pub fn Schedule.new(window: Duration, interval: Duration, now: MonotonicTime) -> Schedule {
   Schedule { window, interval, next_round: now + interval, next_mark: now }
@@ -44,7 +48,7 @@ spec fn tries_left(schedule: Schedule, group: Size) -> Int {
 // Nothing that was saved or tried earlier costs any group its turn.
 spec fn is_fresh(schedule: Schedule) -> Bool {
   not schedule.has_picked
-    and schedule.served.is_empty()
+    and identical(schedule.turns, Turns.new())
     and every group: Size { tries_left(schedule, group) == 3 }
 }
 
@@ -54,10 +58,15 @@ spec fn time_left(power: Power, now: MonotonicTime) -> Duration {
 
 fn Schedule.begin_round(edit self, now: MonotonicTime) {
   @attempts = Map<Size, Int>()
-  @served.clear()
   @has_picked = false
   @next_round = now + @interval
   @next_mark = now
+}
+
+fn Schedule.change_power(edit self, power: Power, at: MonotonicTime) {
+  @power = power
+  @turns = Turns.new()
+  @begin_round(at)
 }
 
 // Returns whether the warning is news.
@@ -67,8 +76,7 @@ pub fn Schedule.warn(edit self, at: MonotonicTime) -> Bool {
   claim if result { is_fresh(self) } else { identical(self, old self) }
 
   if @power is not :steady { return false }
-  @power = :fading(at + @window)
-  @begin_round(at)
+  @change_power(:fading(at + @window), at)
   true
 }
 
@@ -79,8 +87,7 @@ pub fn Schedule.restore_power(edit self, at: MonotonicTime) -> Bool {
   claim if result { is_fresh(self) } else { identical(self, old self) }
 
   if @power is :steady { return false }
-  @power = :steady
-  @begin_round(at)
+  @change_power(:steady, at)
   true
 }
 
@@ -104,9 +111,16 @@ pub fn Schedule.record_save(edit self, group: Size, succeeded: Bool) {
     other == group or tries_left(self, other) == tries_left(old self, other)
   }
 
+  claim if old @has_picked and @power is :fading(_) {
+    turns.follows(@turns, old @turns, group, succeeded)
+  } else {
+    identical(@turns, old @turns)
+  }
+
   if not @has_picked { return }
+  if @power is :fading(_) { @turns.record_try(group, succeeded) }
   edit attempts = @attempts else panic("a save is part of a round")
-  attempts.get_or_insert(group, 0) += if succeeded { attempts_per_round } else { 1 }
+  attempts.get_or_insert(group, 0) += if succeeded { tries_per_turn } else { 1 }
 }
 
 pub fn Schedule.record_failed_mark(edit self, now: MonotonicTime) {
@@ -126,7 +140,9 @@ pub fn Schedule.steps(self, board: Dashboard, timings: Timings, now: MonotonicTi
 
   claim every cell in board.cells {
     if cell.is_changed() and cell.item.essential and @is_waiting(cell.group, board) {
-      result.first_where(step => step.is_chosen) is some(first) and first.candidate.is_essential
+      result.first_where(step => step.is_chosen) is some(first)
+        and first.candidate.is_essential
+        and @turns.last_of(first.candidate.group) <= @turns.last_of(cell.group)
     }
   }
 
@@ -140,12 +156,12 @@ pub fn Schedule.steps(self, board: Dashboard, timings: Timings, now: MonotonicTi
 
   waiting = candidates(board, timings)
     .filter(candidate => @is_waiting(candidate.group, board))
-    .map(candidate => Candidate { ..candidate, is_repeat: @is_repeat(candidate.group) })
+    .map(candidate => Candidate { ..candidate, last_turn: @turns.last_of(candidate.group) })
   plan.choose(waiting, if @power is :fading(deadline) { deadline - now } else { forever })
 }
 
 fn Schedule.has_turn(self, group: Size) -> Bool {
-  @attempts is some(attempts) and (attempts.get(group) else 0) < attempts_per_round
+  @attempts is some(attempts) and (attempts.get(group) else 0) < tries_per_turn
 }
 
 fn Schedule.is_waiting(self, group: Size, board: Dashboard) -> Bool {
@@ -156,16 +172,10 @@ fn Schedule.is_urgent(self, cell: Cell) -> Bool {
   @power is :fading(_)
     and cell.item.essential
     and cell.is_changed()
-    and cell.failed_saves < attempts_per_round
+    and cell.failed_saves < tries_per_turn
 }
 
-fn Schedule.is_repeat(self, group: Size) -> Bool { @served.has(group) and not @has_turn(group) }
-
-// An optional save or a repeat is picked only after the essential groups that it waits for have had
-// a turn each, so from there they start level again.
 fn Schedule.begin_save(edit self, candidate: Candidate) -> Action {
-  if candidate.is_repeat or not candidate.is_essential { @served.clear() }
-  if candidate.is_essential { @served.add(candidate.group) }
   @has_picked = true
   :save(candidate)
 }
@@ -175,7 +185,9 @@ fn Schedule.next_save(self, board: Dashboard, timings: Timings, now: MonotonicTi
   // While a changed essential item still has its turn, the next save is an essential one.
   claim every cell in board.cells {
     if cell.is_changed() and cell.item.essential and (@has_turn(cell.group) or @is_urgent(cell)) {
-      result is some(next) and next.is_essential
+      result is some(next)
+        and next.is_essential
+        and @turns.last_of(next.group) <= @turns.last_of(cell.group)
     }
   }
 
@@ -200,13 +212,17 @@ pub fn Schedule.next_action(
   is_marked: Bool,
   now: MonotonicTime,
 ) -> Action {
-  // During a warning, nothing goes ahead of an essential change that hasn't failed three tries.
+  // During a warning, an essential change that hasn't failed three tries waits only for essential
+  // groups, and for none that has had a turn since its own last one.
   claim every cell in board.cells {
     if @power is :fading(_)
         and cell.item.essential
         and cell.is_changed()
         and cell.failed_saves < 3 {
-      result is :save(next) and next.is_essential and has_change(next.group, board, essential: true)
+      result is :save(next)
+        and next.is_essential
+        and has_change(next.group, board, essential: true)
+        and @turns.last_of(next.group) <= @turns.last_of(cell.group)
     }
   }
 

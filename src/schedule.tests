@@ -112,22 +112,36 @@ test "essential items that keep changing take turns, even past the deadline" {
   }
 }
 
-test "essential changes that come during an optional save go by importance" {
+test "essential groups keep their order of turns across an optional save" {
   var bench = warned()
   expect bench.save(count: 2, took: 1ms) == "odometer fault_codes"
   bench.board.apply_line(parse(`{"odometer": 2}`))
   expect bench.save(count: 2, took: 1ms) == "odometer seat"
   bench.board.apply_line(parse(`{"odometer": 3, "fault_codes": 3}`))
-  expect bench.save(took: 1ms) == "odometer fault_codes route radio"
+  expect bench.save(took: 1ms) == "fault_codes odometer route radio"
 }
 
-test "fault codes that change again still go ahead of a trip, if both won't fit" {
+test "fault codes that change again wait for a trip's turn, whether or not both will fit" {
   var bench = warned()
   expect bench.save(count: 1, took: 1ms) == "odometer"
-  (took, saved) = each((39ms, "odometer fault_codes"), (40ms, "fault_codes odometer"))
-  expect bench.save(count: 1, took: took) == "fault_codes"
+  expect bench.save(count: 1, took: each(39ms, 40ms)) == "fault_codes"
   bench.board.apply_line(parse(`{"odometer": 2, "trip": 2, "fault_codes": 2}`))
-  expect bench.save(count: 2) == saved
+  expect bench.save(count: 2) == "odometer fault_codes"
+}
+
+test "turns last through a warning's rounds, and begin again with the next warning" {
+  var bench = warned()
+  _ = bench.save(took: 1ms)
+  bench.change(each("odometer", "trip"), 2)
+  expect bench.save(took: 1ms) == "odometer"
+
+  is_new = each(false, true)
+  if is_new {
+    expect bench.schedule.restore_power(bench.now) and bench.schedule.warn(bench.now)
+  }
+
+  for name in ["odometer", "fault_codes"] { bench.change(name, 3) }
+  expect bench.save() == if is_new { "odometer fault_codes" } else { "fault_codes odometer" }
 }
 
 test "a new essential value gets three tries of its own, and a repeated one doesn't" {
