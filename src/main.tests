@@ -505,14 +505,25 @@ test "an essential save that fails three times in a warning lets the optional on
   })
 }
 
-// Warns a saver whose odometer is related to a 5 MB route, and cuts the power after the window.
-fn with_long_route(window: Duration, check: fn(HostProcess)) {
+fn with_related_route(scene: fn()) {
   faults = `{"name": "faults", "size": 64, "importance": 90, "essential": true}`
   route = `{"name": "route", "size": 6000000, "importance": 1, "related": ["odometer"]}`
   with_items("[{odometer_item}, {faults}, {route}]", () => {
     slow_syncs_to_15ms()
-    line = `{"odometer": 100, "faults": ["P0420"], "route": "` + "x".repeat(5_000_000) + `"}`
-    saver = saver_with(line, "run car --window {window}")
+    scene()
+  })
+}
+
+fn line_with_route(members: Str, route_bytes: Int) -> Text {
+  "\{{members}, \"route\": \"{"x".repeat(route_bytes)}\"}"
+}
+
+const odometer_and_faults = `"odometer": 100, "faults": ["P0420"]`
+
+// Warns a saver whose odometer is related to a 5 MB route, and cuts the power after the window.
+fn with_long_route(window: Duration, check: fn(HostProcess)) {
+  with_related_route(() => {
+    saver = saver_with(line_with_route(odometer_and_faults, 5_000_000), "run car --window {window}")
     saver.signal(:pwr)
     wait(window)
     power_loss()
@@ -632,5 +643,89 @@ test "fault codes and an odometer that both keep changing are saved by turns" {
 
     expect saved.map(save => save.cut('=').0).join(" ")
       == "fault_codes odometer fault_codes odometer fault_codes odometer"
+  })
+}
+
+// Unlike `await_output`, this returns within a millisecond of the text.
+fn watch_for(saver: HostProcess, text: Str) {
+  for _ in 0..5000 {
+    if saver.stdout().contains(text) { break }
+    wait(1ms)
+  }
+
+  expect saver.stdout().contains(text)
+}
+
+// The warning comes 30 ms into the routine save of the odometer and a 5 MB route.
+fn warned_in_routine_save(members: Str, window: Duration) -> HostProcess {
+  saver = start_command("run car --window {window} --interval 1s")
+  watch_for(saver, "ready\n")
+  saver.type_text("{line_with_route(members, 5_000_000)}\n")
+  wait(1030ms)
+  saver.signal(:pwr)
+  saver
+}
+
+test "a routine save of the odometer and a long route gives way to fault codes" {
+  with_related_route(() => {
+    saver = warned_in_routine_save(odometer_and_faults, 200ms)
+    wait(200ms)
+    expect story(saver) == """
+      warning
+      interrupted odometer=100 route
+      plan faults
+      plan odometer=100 route
+      saved faults
+      """
+    is_cut = each(true, false)
+    if not is_cut { wait(300ms) }
+    power_loss()
+    expect next_start()
+      == if is_cut {
+        ["older odometer", `current faults=["P0420"`, "older route"]
+      } else {
+        ["current odometer=100", `current faults=["P0420"`, `current route="xxxxxxx`]
+      }
+  })
+}
+
+test "that save doesn't give way if the fault codes fit after it, or haven't changed" {
+  with_related_route(() => {
+    has_faults = each(true, false)
+    saver = if has_faults {
+      warned_in_routine_save(odometer_and_faults, 10s)
+    } else {
+      warned_in_routine_save(`"odometer": 100`, 200ms)
+    }
+
+    wait(500ms)
+    power_loss()
+    rest = if has_faults { "plan faults\nsaved faults\nfinished" } else { "finished" }
+    expect story(saver) == "warning\nsaved odometer=100 route\n{rest}"
+  })
+}
+
+test "a route that a warning planned gives way to a new odometer, and to no other line" {
+  with_car(() => {
+    slow_syncs_to_15ms()
+    saver = saver_with(line_with_route(`"odometer": 100`, 1_900_000), "run car --window 10s")
+    saver.signal(:pwr)
+    wait(35ms)
+    (line, rest) = each(
+      (`{"odometer": 101}`, "interrupted route, saved odometer=101, saved route"),
+      (`{"odometer": 99}`, "saved route"),
+      (`{"odometer": 100}`, "saved route"),
+      (`{"odometer": 101, "horn": 1}`, "saved route"),
+      (`{"radio": 1}`, "saved route, saved radio"),
+    )
+
+    saver.type_text("{line}\n")
+    wait(27ms)  // for the rest of the route's second piece, and one more sync
+    expect saves(saver).has("odometer=101") == rest.contains("odometer=101")
+    wait(200ms)
+    power_loss()
+    attempts =
+      story(saver).lines().filter(each => each.cut(' ').0 is "saved" | "interrupted").join(", ")
+    expect attempts == "saved odometer=100, {rest}"
   })
 }
