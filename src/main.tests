@@ -729,3 +729,83 @@ test "a route that a warning planned gives way to a new odometer, and to no othe
     expect attempts == "saved odometer=100, {rest}"
   })
 }
+
+const map_items = `
+  [
+    {"name": "map", "size": 1200002, "importance": 5, "essential": true},
+    {"name": "route", "size": 1200002, "importance": 4, "related": ["map"]},
+    {"name": "faults", "size": 9, "importance": 3, "essential": true},
+    {"name": "notes", "size": 9, "importance": 2, "related": ["faults"]},
+    {"name": "radio", "size": 9, "importance": 1}
+  ]
+  `
+
+type MapItem = map | route | faults | notes | radio
+type LargeSave = essential | optional | mixed
+type Occasion = routine | warning | warning_that_saved_faults
+type Delay = Int where 10 <= it <= 55  // A large save's last piece begins after 60 ms.
+
+fn send(saver: HostProcess, edit values: List<Text>, changes: [(MapItem, Text)]) {
+  for (item, value) in changes { values[Int(item)] = value }
+  members = changes.map(((item, value)) => "\"{item.name}\": {value}")
+  saver.type_text("\{{members.join(", ")}}\n")
+}
+
+test "whatever comes during a large save, it gives way just when it should, and nothing is lost" (
+  large: LargeSave,
+  occasion: Occasion,
+  is_hurried: Bool,
+  news: [Bool?; 5],  // for each item, a new value or its first one again
+  delay_ms: Delay,
+) {
+  set_time_limit(120s)
+  with_items(map_items, () => {
+    zeros = `{"map": 0, "route": 0, "faults": 0, "notes": 0, "radio": 0}`
+    expect run_command("run car", input: zeros).exit_code == 0
+    slow_syncs_to_15ms()
+    is_short = is_hurried and large is not :optional  // which has to fit, or it isn't begun
+    saver = start_command("run car --interval 1s --window {if is_short { 30ms } else { 10s }}")
+    watch_for(saver, "ready\n")
+
+    var values: List<Text> = List.filled(5, "0")
+    if occasion is not :routine { saver.signal(:pwr) }
+    if occasion is :warning_that_saved_faults {
+      send(saver, edit values, [(:faults, "1")])
+      wait(20ms)
+    }
+
+    long = "\"{"x".repeat(1_200_000)}\""
+    match large {
+      :essential => send(saver, edit values, [(:map, long)])
+      :optional => send(saver, edit values, [(:route, long)])
+      :mixed => send(saver, edit values, [(:map, "1"), (:route, long)])
+    }
+
+    wait(1ms * delay_ms + if occasion is :routine { 1s } else { 0s })
+    before = copy values
+    send(saver, edit values, MapItem.all.filter_map(item => {
+      (item, Text(if try news[Int(item)] { "2" } else { "0" }))
+    }))
+
+    if occasion is :routine { saver.signal(:pwr) }
+    changed = MapItem.all.filter(item => values[Int(item)] != before[Int(item)])
+    gives_way = match large {
+      :essential => false
+      :optional => occasion is :routine or changed.has(:faults)
+      :mixed => changed.has(:faults)
+        and not changed.has(:notes)
+        and is_short
+        and occasion is not :warning_that_saved_faults
+    }
+
+    wait(16ms)
+    expect saver.stdout().contains("interrupted") == gives_way
+    wait(200ms)
+    saver.signal(:usr1)
+    wait(200ms)
+    power_loss()
+    expect saver.stdout().count("interrupted") == if gives_way { 1 } else { 0 }
+    expect next_start()
+      == MapItem.all.map(item => "current {item.name}={values[Int(item)].first_bytes(8)}")
+  })
+}
