@@ -244,34 +244,49 @@ pub fn Dashboard.changes_in(self, group: Size) -> List<Change> {
   changes
 }
 
-// Records that `changes_in(group)` is on the disk. No line may be applied between the two calls.
-pub fn Dashboard.confirm(edit self, group: Size) {
+// The change's item has had this value, though later lines may have given it others.
+pub spec fn was_live(change: Change, board: Dashboard) -> Bool {
+  board.cells.get(change.position) is some(cell)
+    and not cell.is_lost
+    and cell.live().size <= cell.item.size
+    and (not cell.item.counter
+      or reading(cell.saved) <= reading(change.value) <= reading(cell.live()))
+}
+
+// Records that the changes are on the disk. An item that has changed again since they were picked
+// is still unsaved, even if it went back to the value that they replaced.
+pub fn Dashboard.confirm(edit self, take changes: List<Change>) {
+  proved require is_in_order(changes) and every change in changes { was_live(change, self) }
   claim @cells.size == (old @cells).size
   claim every at, cell in @cells { cell.live() == (old @cells)[at].live() }
-  claim every cell in @cells {
-    if cell.group == group { not cell.is_changed() }
-  }
+  claim every change in changes { @cells[change.position].saved == change.value }
 
-  // The other groups' changes stay unsaved.
+  // Other items' changes stay unsaved.
   claim every at, cell in old @cells {
-    if cell.group != group { @cells[at] == cell }
+    if not changes.any(change => change.position == at) { @cells[at] == cell }
   }
 
-  for edit cell in @cells {
-    if cell.group == group and cell.unsaved.take() is some(value) { cell.saved = value }
+  for change in take changes {
+    edit cell = @cells[change.position]
+    replaced = replace(edit cell.saved, change.value)
+    live = cell.unsaved.take() else replaced
+    if live != cell.saved { cell.unsaved = live }
   }
 }
 
-// Records that `changes_in(group)` couldn't be written.
-pub fn Dashboard.record_failure(edit self, group: Size) {
-  // Every change stays unsaved, and only this group uses up a try.
+// Records that the changes couldn't be written.
+pub fn Dashboard.record_failure(edit self, changes: [Change]) {
+  // Every change stays unsaved, and only the values that were tried use up a try.
   claim @cells.size == (old @cells).size
   claim every at, cell in old @cells {
+    was_tried = any change in changes { change.position == at and change.value == cell.live() }
     @cells[at].unsaved == cell.unsaved
-      and @cells[at].failed_saves == cell.failed_saves + if cell.group == group { 1 } else { 0 }
+      and @cells[at].failed_saves == cell.failed_saves + if was_tried { 1 } else { 0 }
   }
 
-  for edit cell in @cells {
-    if cell.group == group { cell.failed_saves += 1 }
+  for at, edit cell in @cells {
+    if changes.any(change => change.position == at and change.value == cell.live()) {
+      cell.failed_saves += 1
+    }
   }
 }

@@ -6,7 +6,7 @@ test "only the changed items of a group are written" {
   expect board.changes_in(0)
     == [Change { position: 0, value: "12" }, Change { position: 2, value: "0.5" }]
 
-  board.confirm(0)
+  board.confirm(board.changes_in(0))
   expect board.changes_in(0).is_empty()
   expect board.changes_in(7) == [Change { position: 7, value: `"Jazz FM"` }]
 }
@@ -14,16 +14,30 @@ test "only the changed items of a group are written" {
 test "an item that goes back to its saved value is unchanged" {
   var board = new_dashboard()
   board.apply_line(parse(`{"radio": 1}`))
-  board.confirm(7)
+  board.confirm(board.changes_in(7))
   board.apply_line(parse(`{"radio": 2}`))
   board.apply_line(parse(`{"radio": 1}`))
   expect not board.changed().has(true)
 }
 
+test "an item that changes during its save stays unsaved, with all of its tries" {
+  var board = new_dashboard()
+  board.apply_line(parse(`{"radio": 1}`))
+  board.confirm(board.changes_in(7))
+  board.apply_line(parse(`{"radio": 2}`))
+  under_way = board.changes_in(7)
+
+  value = each("1", "3")
+  board.apply_line(parse("\{\"radio\": {value}}"))
+  if each(true, false) { board.confirm(under_way) } else { board.record_failure(under_way) }
+  expect board.cells[7].live() == value and board.cells[7].failed_saves == 0
+  expect board.older()[7] == (value != board.cells[7].saved)
+}
+
 test "the odometer can't go down, whether or not it's saved" {
   var board = new_dashboard()
   board.apply_line(parse(`{"odometer": 10}`))
-  if each(false, true) { board.confirm(0) }
+  if each(false, true) { board.confirm(board.changes_in(0)) }
   expect board.apply_line(parse(`{"odometer": 9}`)) fails :would_fall("odometer")
   board.apply_line(parse(`{"odometer": 10}`))
   board.apply_line(parse(`{"odometer": 9999999999999999}`))

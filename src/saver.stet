@@ -178,11 +178,11 @@ fn Saver.mark(edit self) {
 }
 
 fn Saver.save(edit self, candidate: Candidate) {
-  // A group is confirmed only once the store has saved all of its changes together.
-  claim before Dashboard.confirm(board, confirmed) {
-    confirmed == candidate.group
-      and last Store.commit(_, changes) returned :saved
-      and changes == board.changes_in(confirmed)
+  // A group's changes are confirmed only once the store has saved all of them together.
+  claim before Dashboard.confirm(_, confirmed) {
+    confirmed == (old @board).changes_in(candidate.group)
+      and last Store.commit(_, written) returned :saved
+      and written == confirmed
   }
 
   claim before say(line) { not line.starts_with("saved") or Dashboard.confirm called }
@@ -190,19 +190,20 @@ fn Saver.save(edit self, candidate: Candidate) {
   group = candidate.group
   label = @label(group)
   began = Clock.monotonic()
+  changes = @board.changes_in(group)
   planned_under = @schedule.power
-  outcome = @store.commit(@board.changes_in(group), @board.older(), () => {
+  outcome = @store.commit(changes, @board.older(), () => {
     follow_power(edit @schedule)
     @schedule.should_give_way(candidate, planned_under)
   }) catch e {
-    @board.record_failure(group)
+    @board.record_failure(changes)
     @schedule.record_save(group, succeeded: false)
     return say("failed to save {label}: {e}")
   }
 
   if outcome is :gave_way { return say("interrupted {label}") }
 
-  @board.confirm(group)
+  @board.confirm(changes)
   @schedule.record_save(group, succeeded: true)
   say("saved {label} ({Clock.monotonic() - began})")
 }

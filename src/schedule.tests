@@ -19,7 +19,8 @@ fn Bench.next(edit self, is_marked: Bool = true) -> Action {
 
 fn Bench.finish(edit self, save: Candidate, took: Duration, succeeded: Bool) {
   @now += took
-  if succeeded { @board.confirm(save.group) } else { @board.record_failure(save.group) }
+  changes = @board.changes_in(save.group)
+  if succeeded { @board.confirm(changes) } else { @board.record_failure(changes) }
   @schedule.record_save(save.group, succeeded)
 }
 
