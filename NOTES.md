@@ -3,11 +3,8 @@
 ## Open questions about the spec
 - **Is a save of only optional items a turn for its group?** It's taken to be. So once a warning has
   saved the trip alone, a later reading of its related odometer waits for a second turn.
-- **Should a routine write of an essential item and a large optional one give way to a warning?**
-  It counts as essential and is under way, so it's taken to finish. Other essential items wait for
-  it, and may miss the deadline.
-- **Should an optional save that a warning planned give way to a new essential change?** It's taken
-  to finish, so the change waits for all of it, and is lost if the save overruns the deadline.
+- **Is a newer change to the group that's being saved one of the "waiting essential writes"?** It's
+  taken not to be. So an odometer reading still waits for a save of its own related route.
 - **Is a second warning a new one if the first's deadline has passed, and no return was signaled?**
   Until a second after that deadline it's taken as a repeat, so it saves no optional item.
 - **Should damage to an optional item cost the odometer?** One bad byte in any value that both
@@ -21,7 +18,7 @@
 
 ## Rules that must always hold
 1. My odometer never comes back lower than the last value that was confirmed as saved.
-2. Related items come back from the same moment, wherever the power was cut.
+2. Related items come back from the same moment, wherever the power was cut and whatever gave way.
 3. Essential items are attempted before optional ones, however little time there is. During a
    warning, an optional save never begins while an essential change is waiting to be attempted.
 4. An item that hasn't changed isn't written.
@@ -62,7 +59,15 @@ the saver refuses to start.
   It takes them as a new warning, and gives the next warning a whole window too.
 - Any other repeated warning doesn't move the deadline. A saver that's still alive a second after
   the deadline takes the power to be back.
-- An optional save that's under way gives way to a warning after at most 256 KB more.
+- During a warning, a save that's under way gives way after at most 256 KB more if:
+  - it holds only optional items, and began before the warning.
+  - it holds only optional items, and another group's essential change has been read and is waiting,
+    even if the optional save then no longer fits.
+  - it holds essential and optional items, another group's write of only essential items is waiting
+    for its first turn in this warning, and the other groups' waiting essential writes and the rest
+    of this one aren't all expected to fit in the time left.
+- A save that gives way loses no turn or try, and is planned again whole. A save of only essential
+  items never gives way.
 - Saving goes on while a line is read and parsed. Its changes, and those of later lines, count from
   when that's done.
 - A stop during a warning keeps to the plan, and saves the rest only once the power is back.

@@ -44,7 +44,7 @@ new values, which all change at one moment. While the power is steady, it saves 
 | `refused N WHY` | Line N changed nothing |
 | `warning`, `plan …`, `skip …`, `finished`, `finished without …` | A warning, its first plan with the estimates, and how it ended |
 | `saved odometer=48200 trip (0.6ms)` | The confirmation that these are on the disk |
-| `interrupted …`, `failed to …` | A write gave way to a warning, or the disk failed |
+| `interrupted …`, `failed to …` | A save gave way to a warning or an essential change, or the disk failed |
 | `power returned`, `power outlasted the warning` | The warning is over |
 
 It exits with 1 after an error or if a change couldn't be saved, and with 2 for a wrong command line.
@@ -59,6 +59,8 @@ If all is saved but its reader has stalled partway through the output, it exits 
 - **Every save is timed** (src/timings.stet), as are a few trial writes at the start. The plan
   (src/plan.stet) is made again before each save, with the time that's really left. So an essential
   change that comes during a warning goes ahead of every optional save that hasn't begun.
+- **A large save is synced in pieces of 256 KB.** During a warning, the saver takes in lines between
+  them, and may drop the save for another group's essential change. NOTES.md says when.
 
 ## What's proved, and what's tested
 ### The state file
@@ -88,8 +90,9 @@ Proved:
   changes nothing. Only an accepted line that names a lost item clears its mark.
 - While the saver runs, neither a counter's live value nor the one that it takes as saved ever
   falls, and no value picked for writing is below the saved one.
-- A group's save has all of its changed items, and no others. The saver takes them as saved, and
-  prints `saved`, only after the store has called that save done. Other groups' changes stay unsaved.
+- A group's save has all of its changed items as they were when it began, and no others. The saver
+  takes them as saved, and prints `saved`, only after the store has called that save done. Other
+  groups' changes stay unsaved, and so do those that came during the save.
 - When the saver acknowledges a line, no write has failed since the last confirmed index. Each item
   that's current in that index isn't lost, and has the length and checksum of its latest value.
 - The report calls an item current or older as the restored index does, with its restored value.
@@ -118,10 +121,15 @@ Proved:
   fit. Otherwise it goes by importance.
 - A plan leaves a group out just when that's optional and doesn't fit after those ahead of it, and
   a plan that's expected to overrun has no optional group.
+- The schedule has a save give way only during a warning, and never one of only essential items.
+  Asked during a warning, it drops an optional save that began before it, or that holds up another
+  group's essential change with tries left. It drops an essential save only if another group has
+  changes, all of them essential, and has had no turn.
 
 No proof says that anything happens in time. These are only tested: measuring a save, which signals
-count as a new warning, taking in input between saves and before a stop, when rounds begin, following
-the plan's order within each kind, and a large save giving way.
+count as a new warning, when input is taken in, when rounds begin, following the plan's order within
+each kind, counting each save toward a turn, asking between pieces whether to give way, and whether
+time is short enough for an essential save to do so.
 
 ### The whole program
 That the rules in NOTES.md hold from one start to the next is only tested. The real main runs on a

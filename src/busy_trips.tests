@@ -46,6 +46,9 @@ type Model {
   failures: List<Int> = [0, 0, 0, 0, 0, 0],  // of each item's latest value
   attempted: Set<Int> = Set(),  // the groups that have been tried since the power last changed
   is_warned: Bool = false,
+  is_planned: Bool = false,  // so a save that ends now began in this warning
+  turns: List<Int> = [],  // the groups of the saves that this warning has begun and confirmed
+  has_failed: Bool = false,  // in this warning
   could_begin_optional: Bool = false,  // just before a change of power since the last save
 }
 
@@ -67,8 +70,11 @@ fn Model.hear(edit self, line: Str) {
     ["acknowledged", count] => @acknowledged = number(count).ceil_div(2)
     ["warning"] => @change_power(is_warned: true)
     ["power", ..] => @change_power(is_warned: false)
+    ["plan", ..] => @is_planned = true
     ["saved", ..] => {
       group = @check_attempt(words[1..], may_be_from_before: not @is_warned)
+      if @is_planned { @take_turn(group) }
+      @attempted.add(group)
       @confirmed[group] = @applied
       for item in Item.all {
         if item.group == group { @saved[Int(item)] = @moments[@applied][Int(item)].value }
@@ -76,13 +82,21 @@ fn Model.hear(edit self, line: Str) {
     }
     ["failed", "to", "save", ..] => {
       group = @check_attempt(words[3..], may_be_from_before: not @is_warned)
+      @attempted.add(group)
+      @has_failed = true
       for item in Item.all {
         if item.group == group { @failures[Int(item)] += 1 }
       }
     }
     ["interrupted", ..] => {
       group = @check_attempt(words[1..], may_be_from_before: true)
-      expect @is_warned and not @changed().any(item => item.group == group and item.is_essential)
+      written = @changed().filter(item => item.group == group)
+      expect @is_warned and written.any(item => not item.is_essential)
+      if written.any(item => item.is_essential) {
+        faults = Int(Item.faults)
+        expect not @turns.has(Item.faults.group)
+        expect @moments[@applied..].any(moment => moment[faults].value != @saved[faults])
+      }
     }
     ["finished"] => expect @changed() == []
     ["finished", "without", ..] => {
@@ -105,6 +119,17 @@ fn Model.change_power(edit self, is_warned: Bool) {
   if @waiting_essentials().is_empty() { @could_begin_optional = true }
   @is_warned = is_warned
   @attempted.clear()
+  @turns.clear()
+  (@is_planned, @has_failed) = (false, false)
+}
+
+// Turns that end in failures are checked in schedule.tests.
+fn Model.take_turn(edit self, group: Int) {
+  if not @has_failed and @turns.find_last_where(each => each == group) is some(last) {
+    expect @waiting_essentials().all(item => @turns[last..].has(item.group))
+  }
+
+  @turns.push(group)
 }
 
 // Returns the group. A save in several pieces may have begun before the power last changed.
@@ -121,7 +146,6 @@ fn Model.check_attempt(edit self, label: [Text], may_be_from_before: Bool) -> In
     expect @waiting_essentials() == []
   }
 
-  @attempted.add(group)
   @could_begin_optional = false
   group
 }

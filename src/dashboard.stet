@@ -137,6 +137,7 @@ pub fn parse(text: [u8]) -> Line {
 
 // A line's changes all happen at one moment.
 pub fn Dashboard.apply_line(edit self, line: Line) {
+  claim has_moved_on(self, old self)
   claim if fails { identical(self, old self) }
   claim if succeeds {
     last Dashboard.values_in(_, given) returned values
@@ -145,6 +146,17 @@ pub fn Dashboard.apply_line(edit self, line: Line) {
   }
 
   @apply(@values_in(line))
+}
+
+// What any number of lines can do to a dashboard.
+pub spec fn has_moved_on(board: Dashboard, from: Dashboard) -> Bool {
+  board.cells.size == from.cells.size and every at, cell in board.cells {
+    was = from.cells[at]
+    has_not_fallen(was, cell)
+      and cell.saved == was.saved
+      and (was.is_lost or not cell.is_lost)
+      and (cell.live() == was.live() or cell.live().size <= cell.item.size)
+  }
 }
 
 // A named item has its new value and is no longer lost. Any other item is just as it was.

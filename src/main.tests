@@ -646,15 +646,17 @@ test "fault codes and an odometer that both keep changing are saved by turns" {
   })
 }
 
-// Unlike `await_output`, this returns within a millisecond of the text.
-fn watch_for(saver: HostProcess, text: Str) {
+// Unlike `becomes_true`, this returns within a millisecond of the event.
+fn watch_until(has_happened: fn() -> Bool) {
   for _ in 0..5000 {
-    if saver.stdout().contains(text) { break }
+    if has_happened() { break }
     wait(1ms)
   }
 
-  expect saver.stdout().contains(text)
+  expect has_happened()
 }
+
+fn watch_for(saver: HostProcess, text: Str) { watch_until(() => saver.stdout().contains(text)) }
 
 // The warning comes 30 ms into the routine save of the odometer and a 5 MB route.
 fn warned_in_routine_save(members: Str, window: Duration) -> HostProcess {
@@ -720,7 +722,7 @@ test "a route that a warning planned gives way to a new odometer, and to no othe
     )
 
     saver.type_text("{line}\n")
-    wait(27ms)  // for the rest of the route's second piece, and one more sync
+    wait(2ms + 15ms + 15ms)  // to read the line, for one piece, and for the odometer's own sync
     expect saves(saver).has("odometer=101") == rest.contains("odometer=101")
     wait(200ms)
     power_loss()
@@ -743,7 +745,12 @@ const map_items = `
 type MapItem = map | route | faults | notes | radio
 type LargeSave = essential | optional | mixed
 type Occasion = routine | warning | warning_that_saved_faults
-type Delay = Int where 10 <= it <= 55  // A large save's last piece begins after 60 ms.
+type Piece = Int where 2 <= it <= 4  // of five. It takes the first to show that a save has begun.
+
+fn await_syncs(count: Int) {
+  goal = Disk.sync_yielding.calls.size + count
+  watch_until(() => Disk.sync_yielding.calls.size >= goal)
+}
 
 fn send(saver: HostProcess, edit values: List<Text>, changes: [(MapItem, Text)]) {
   for (item, value) in changes { values[Int(item)] = value }
@@ -756,7 +763,7 @@ test "whatever comes during a large save, it gives way just when it should, and 
   occasion: Occasion,
   is_hurried: Bool,
   news: [Bool?; 5],  // for each item, a new value or its first one again
-  delay_ms: Delay,
+  piece: Piece,
 ) {
   set_time_limit(120s)
   with_items(map_items, () => {
@@ -771,7 +778,7 @@ test "whatever comes during a large save, it gives way just when it should, and 
     if occasion is not :routine { saver.signal(:pwr) }
     if occasion is :warning_that_saved_faults {
       send(saver, edit values, [(:faults, "1")])
-      wait(20ms)
+      watch_for(saver, "saved faults")
     }
 
     long = "\"{"x".repeat(1_200_000)}\""
@@ -781,7 +788,8 @@ test "whatever comes during a large save, it gives way just when it should, and 
       :mixed => send(saver, edit values, [(:map, "1"), (:route, long)])
     }
 
-    wait(1ms * delay_ms + if occasion is :routine { 1s } else { 0s })
+    if occasion is :routine { wait(990ms) }
+    await_syncs(piece - 1)
     before = copy values
     send(saver, edit values, MapItem.all.filter_map(item => {
       (item, Text(if try news[Int(item)] { "2" } else { "0" }))
@@ -798,7 +806,8 @@ test "whatever comes during a large save, it gives way just when it should, and 
         and occasion is not :warning_that_saved_faults
     }
 
-    wait(16ms)
+    await_syncs(1)
+    wait(7ms)  // for its output, which is less than another piece takes
     expect saver.stdout().contains("interrupted") == gives_way
     wait(200ms)
     saver.signal(:usr1)

@@ -13,7 +13,12 @@ pub data Candidate {
 
 pub data Step { candidate: Candidate, is_chosen: Bool }
 
-// Time `is_short` if the essential groups aren't all expected to fit.
+// Whether the essential groups aren't all expected to fit.
+pub fn is_time_short(candidates: [Candidate], time_left: Duration) -> Bool {
+  needed = candidates.sum(each => if each.is_essential { each.cost.micros() } else { 0 })
+  needed > time_left.micros()
+}
+
 fn outranks(a: Candidate, b: Candidate, is_short: Bool) -> Bool {
   if a.is_essential != b.is_essential { return a.is_essential }
   if a.is_essential and a.last_turn != b.last_turn { return a.last_turn < b.last_turn }
@@ -62,8 +67,7 @@ pub fn choose(candidates: [Candidate], time_left: Duration) -> List<Step> {
     }
   }
 
-  needed = candidates.sum(each => if each.is_essential { each.cost.micros() } else { 0 })
-  is_short = needed > time_left.micros()
+  is_short = is_time_short(candidates, time_left)
   var ranked = copy candidates
   ranked.sort_with((a, b) => outranks(a, b, is_short))
 

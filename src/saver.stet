@@ -1,4 +1,5 @@
-// The running saver. One task owns the state, and takes in changes only between saves.
+// The running saver. One task owns the state. It takes in changes between saves, and during a
+// warning also between the pieces of one.
 import json
 import sockets
 import tasks
@@ -11,13 +12,15 @@ import ./report
 import ./schedule { Power, Schedule }
 import ./store { Store }
 
+// What has been taken in. Like acknowledgments, refusals are printed only between saves.
+type Intake { lines_read: Int = 0, refusals: List<Text> = [], ending: Ending? = none }
+
 type Saver {
   board: Dashboard,
   schedule: Schedule,
   store: Store,
-  lines_read: Int = 0,
+  intake: Intake = Intake {},
   lines_acknowledged: Int = 0,
-  ending: Ending? = none,
   explained: Power = :steady,  // the last warning whose plan was printed
   concluded: Power = :steady,  // the last warning whose result was printed
 }
@@ -38,8 +41,8 @@ pub fn run(folder: Path, window: Duration, interval: Duration) -> Bool {
         var saver = Saver.start(folder, window, interval)
         saver.work()
         outbox.flush()
-        if saver.ending is some(:input_failed(e)) { Log.line("dashsave: {e}") }
-        saver.ending == :stopped and saver.is_all_saved()
+        if saver.intake.ending is some(:input_failed(e)) { Log.line("dashsave: {e}") }
+        saver.intake.ending == :stopped and saver.is_all_saved()
       },
       () => {
         _ = tasks.all(() => inbox.listen(signals), inbox.read_lines, outbox.print_lines)
@@ -83,7 +86,8 @@ fn Saver.work(edit self) {
   // The sleep lets the other tasks hand over what has just arrived.
   while tasks.sleep(0s) is :woke {
     follow_power(edit @schedule)
-    @take_input()
+    @intake.take_input(edit @board, edit @schedule)
+    for refusal in replace(edit @intake.refusals, []) { say(refusal) }
     @acknowledge()
     @explain_plan()
     match @schedule.next_action(@board, @store.timings, @is_marked(), Clock.monotonic()) {
@@ -93,7 +97,7 @@ fn Saver.work(edit self) {
         @conclude_warning()
 
         // What a warning left out can still be saved if the power lasts, so a stop waits to see.
-        if @ending is not none and (@schedule.power is :steady or @is_all_saved()) { return }
+        if @intake.ending is not none and (@schedule.power is :steady or @is_all_saved()) { return }
         inbox.wait(until)
       }
     }
@@ -139,16 +143,20 @@ fn Saver.is_all_saved(self) -> Bool {
   not @board.changed().has(true) and @is_marked()
 }
 
-fn Saver.take_input(edit self) {
+fn Intake.take_input(edit self, edit board: Dashboard, edit turns: Schedule) {
+  claim dashboard.has_moved_on(board, old board)
+
   input = inbox.collect_input()
   for line in input.lines {
+    invariant dashboard.has_moved_on(board, old board)
+
     @lines_read += 1
-    @board.apply_line(line) catch e { say("refused {@lines_read} {e}") }
+    board.apply_line(line) catch e { @refusals.push("refused {@lines_read} {e}") }
   }
 
   if input.ending is not none { @ending = input.ending }
-  is_urgent = @schedule.power is :fading(_) and not input.lines.is_empty()
-  if is_urgent or input.ending is not none { @schedule.request_round() }
+  is_urgent = turns.power is :fading(_) and not input.lines.is_empty()
+  if is_urgent or input.ending is not none { turns.request_round() }
 }
 
 // A line is acknowledged once the disk has its values, or says that it lacks them. So an item is
@@ -156,9 +164,9 @@ fn Saver.take_input(edit self) {
 fn Saver.acknowledge(edit self) {
   claim before say(_) { is_report_true(old self) }
 
-  if @lines_acknowledged < @lines_read and @is_marked() {
-    @lines_acknowledged = @lines_read
-    say("acknowledged {@lines_read}")
+  if @lines_acknowledged < @intake.lines_read and @is_marked() {
+    @lines_acknowledged = @intake.lines_read
+    say("acknowledged {@lines_acknowledged}")
   }
 }
 
@@ -171,7 +179,7 @@ spec fn is_report_true(saver: Saver) -> Bool {
 }
 
 fn Saver.mark(edit self) {
-  _ = @store.commit([], @board.older(), () => false) catch e {
+  _ = @store.commit([], @board.older(), _ => false) catch e {
     say("failed to mark the changed items: {e}")
     @schedule.record_failed_mark(Clock.monotonic())
   }
@@ -192,9 +200,13 @@ fn Saver.save(edit self, candidate: Candidate) {
   began = Clock.monotonic()
   changes = @board.changes_in(group)
   planned_under = @schedule.power
-  outcome = @store.commit(changes, @board.older(), () => {
+  timings = @store.timings
+  outcome = @store.commit(changes, @board.older(), rest => {
+    invariant dashboard.has_moved_on(@board, old @board)
+
     follow_power(edit @schedule)
-    @schedule.should_give_way(candidate, planned_under)
+    if @schedule.power is :fading(_) { @intake.take_input(edit @board, edit @schedule) }
+    @schedule.should_give_way(candidate, planned_under, rest, @board, timings, Clock.monotonic())
   }) catch e {
     @board.record_failure(changes)
     @schedule.record_save(group, succeeded: false)
@@ -203,7 +215,14 @@ fn Saver.save(edit self, candidate: Candidate) {
 
   if outcome is :gave_way { return say("interrupted {label}") }
 
+  spec unconfirmed = @board
   @board.confirm(changes)
+  prove every at, cell in @board.cells { cell.is_lost == unconfirmed.cells[at].is_lost }
+  prove every at, cell in @board.cells { (old @board).cells[at].is_lost or not cell.is_lost }
+  prove every at, cell in (old @board).cells {
+    @store.index.entries[at].is_older or not cell.is_lost
+  }
+
   @schedule.record_save(group, succeeded: true)
   say("saved {label} ({Clock.monotonic() - began})")
 }

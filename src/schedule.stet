@@ -127,9 +127,45 @@ pub fn Schedule.record_failed_mark(edit self, now: MonotonicTime) {
   @next_mark = now + mark_retry_delay
 }
 
-// An optional save gives way to a warning that it wasn't planned for.
-pub fn Schedule.should_give_way(self, saving: Candidate, planned_under: Power) -> Bool {
-  not saving.is_essential and @power is :fading(_) and @power != planned_under
+// Asked between the pieces of a save, whose `rest` is how long it's still expected to take.
+pub fn Schedule.should_give_way(
+  self,
+  saving: Candidate,
+  planned_under: Power,
+  rest: Duration,
+  board: Dashboard,
+  timings: Timings,
+  now: MonotonicTime,
+) -> Bool {
+  claim if result {
+    @power is :fading(_) and (saving.has_optional or not saving.is_essential)
+  }
+
+  // An optional save keeps neither a new warning nor another group's essential change waiting.
+  claim if @power is :fading(_) and not saving.is_essential and not result {
+    @power == planned_under and every cell in board.cells {
+      if cell.item.essential and cell.is_changed() and cell.failed_saves < 3 {
+        cell.group == saving.group
+      }
+    }
+  }
+
+  // An essential save is dropped only for the first turn of a write of only essential items.
+  claim if saving.is_essential and result {
+    any cell in board.cells {
+      cell.is_changed()
+        and cell.group != saving.group
+        and @turns.last_of(cell.group) == 0
+        and not has_change(cell.group, board, essential: false)
+    }
+  }
+
+  :fading(deadline) = @power else return false
+  others = @waiting(board, timings).filter(each => each.is_essential and each.group != saving.group)
+  if not saving.is_essential { return @power != planned_under or not others.is_empty() }
+  saving.has_optional
+    and others.any(other => not other.has_optional and other.last_turn == 0)
+    and plan.is_time_short(others, deadline - now - rest)
 }
 
 // Plans the rest of this round.
@@ -154,10 +190,16 @@ pub fn Schedule.steps(self, board: Dashboard, timings: Timings, now: MonotonicTi
     }
   }
 
-  waiting = candidates(board, timings)
+  plan.choose(
+    @waiting(board, timings),
+    if @power is :fading(deadline) { deadline - now } else { forever },
+  )
+}
+
+fn Schedule.waiting(self, board: Dashboard, timings: Timings) -> List<Candidate> {
+  candidates(board, timings)
     .filter(candidate => @is_waiting(candidate.group, board))
     .map(candidate => Candidate { ..candidate, last_turn: @turns.last_of(candidate.group) })
-  plan.choose(waiting, if @power is :fading(deadline) { deadline - now } else { forever })
 }
 
 fn Schedule.has_turn(self, group: Size) -> Bool {

@@ -88,13 +88,36 @@ test "a save that's under way when the power changes leaves its group a turn in 
   expect bench.save(took: 1ms) == "fault_codes odometer seat route radio"
 }
 
-test "an essential save doesn't give way to a warning, even if it carries optional items" {
+fn Bench.gives_way(self, saving: Candidate, planned_under: Power, rest: Duration) -> Bool {
+  @schedule.should_give_way(saving, planned_under, rest, @board, @timings, @now)
+}
+
+test "a save with a trip gives way to fault codes just when they don't fit after the rest of it" {
   var bench = Bench.new()
   bench.board.apply_line(parse(`{"trip": 1}`))
   bench.now += 1m
   :save(routine) = bench.next() else panic("the odometer has changed")
   expect routine.has_optional and bench.schedule.warn(bench.now)
-  expect not bench.schedule.should_give_way(routine, :steady)
+  expect not bench.gives_way(routine, :steady, rest: 70ms)
+  expect bench.gives_way(routine, :steady, rest: 70001us)
+}
+
+test "every other waiting essential write counts toward giving way, whatever it carries" {
+  mixed = Write { importance: 9, essential_bytes: 1, optional_bytes: 1 }
+  writes = [mixed, mixed, Write { importance: 1, essential_bytes: 1, optional_bytes: none }]
+  var bench = Bench { ..warned(), board: board_with(writes) }
+  :save(first) = bench.next() else panic("all have changed")
+  expect not bench.gives_way(first, bench.schedule.power, rest: 40ms)
+  expect bench.gives_way(first, bench.schedule.power, rest: 40001us)
+}
+
+test "an optional save doesn't give way to an essential value that's out of tries" {
+  var bench = warned()
+  _ = bench.save(count: 6, took: 1ms, succeeded: false)
+  :save(seat) = bench.next() else panic("the seat fits")
+  expect not bench.gives_way(seat, bench.schedule.power, rest: 1ms)
+  bench.change("odometer", 2)
+  expect bench.gives_way(seat, bench.schedule.power, rest: 1ms)
 }
 
 test "an odometer that changes again follows the other essential items, and not the optional ones" {

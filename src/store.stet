@@ -96,12 +96,12 @@ pub fn Store.reports(self, older: [Bool]) -> Bool {
 pub type Outcome = saved | gave_way
 
 // Saves all of `changes` or none, and marks the other `older` items as such. Between the pieces
-// of a large save, it asks whether to drop it.
+// of a large save, it asks whether to drop it, given how long the rest is expected to take.
 pub fn Store.commit(
   edit self,
   changes: [Change],
   older: [Bool],
-  should_give_way: fn() -> Bool,
+  should_give_way: fn(Duration) -> Bool,
 ) -> Outcome {
   proved require dashboard.is_in_order(changes)
   proved require every change in changes {
@@ -209,8 +209,13 @@ fn Store.check_file(self) {
   if not is_as_left { fail io.error(@path, :changed) }
 }
 
-fn Store.write(self, changes: [Change], next: Index, should_give_way: fn() -> Bool) -> Outcome {
-  var room = piece_bytes
+fn Store.write(
+  self,
+  changes: [Change],
+  next: Index,
+  should_give_way: fn(Duration) -> Bool,
+) -> Outcome {
+  var room = piece_bytes, left = changes.sum(change => change.value.size)
   for at, change in changes {
     invariant piece_bytes - room <= changes[..at].sum(each => each.value.size)
 
@@ -221,7 +226,7 @@ fn Store.write(self, changes: [Change], next: Index, should_give_way: fn() -> Bo
 
       if room == 0 {
         sync_data(@file)
-        if should_give_way() { return :gave_way }
+        if should_give_way(@timings.estimate(left)) { return :gave_way }
         @check_file()
         room = piece_bytes
       }
@@ -230,6 +235,7 @@ fn Store.write(self, changes: [Change], next: Index, should_give_way: fn() -> Bo
       @file.write_at(start + done, piece)
       done += piece.size
       room -= piece.size
+      left -= piece.size
     }
   }
 

@@ -12,7 +12,7 @@ fn saved_values() -> List<Text> { inspect("car").contents.values }
 
 fn Store.set(edit self, values: [Str]) {
   changes = List.filled_by(values.size, position => Change { position, value: values[position] })
-  _ = @commit(changes, [false, false], () => false)
+  _ = @commit(changes, [false, false], _ => false)
 }
 
 // A value that spans blocks, so that it can be torn.
@@ -71,11 +71,28 @@ test "a large save that gives way leaves the old value" {
   store.set(["1"])
   large = "2".repeat(piece_bytes + 1)
   gives_way = each(false, true)
-  outcome = store.commit([Change { position: 0, value: large }], [true, false], () => gives_way)
+  outcome = store.commit([Change { position: 0, value: large }], [true, false], _ => gives_way)
   expect (outcome is :gave_way) == gives_way
 
   _ = take store
   expect saved_values()[0] == if gives_way { "1" } else { large }
+}
+
+test "between its pieces, a save says how long its unwritten bytes should take" {
+  var store = new_store(2 * piece_bytes), told = List<Duration>()
+  for _ in 0..5 { store.timings.record(piece_bytes, 1s) }
+  expected = [2 * piece_bytes + 9, piece_bytes + 9, 9].map(bytes => store.timings.estimate(bytes))
+  changes = [
+    Change { position: 0, value: "1".repeat(piece_bytes + 9) },
+    Change { position: 1, value: "2".repeat(2 * piece_bytes) },
+  ]
+
+  _ = store.commit(changes, [true, true], rest => {
+    told.push(rest)
+    false
+  })
+
+  expect told == expected
 }
 
 test "only one saver can use a folder" {
@@ -96,7 +113,7 @@ test "wherever a save in several pieces is cut, fails or gives way, its items st
   if each(true, false) { Disk.power_loss_after = step } else { Disk.failing_changes = [step] }
 
   var pieces = 0
-  outcome = some(store.commit(changes, [true, true], () => {
+  outcome = some(store.commit(changes, [true, true], _ => {
     pieces += 1
     pieces == gives_way_after
   })) catch _ {
@@ -154,7 +171,7 @@ test "whatever is done to the file between saves, a confirmed save is what a sta
       :save(is_second, value) => {
         change = Change { position: if is_second { 1 } else { 0 }, value: "{value}" }
         (before, should_fail) = (state_bytes(), Disk.failing_syncs > 0)
-        _ = store.commit([change], [false, false], () => false) catch _ {
+        _ = store.commit([change], [false, false], _ => false) catch _ {
           expect should_fail or (not is_untouched and state_bytes() == before)
           continue
         }
@@ -178,7 +195,7 @@ test "a large save isn't confirmed if the file is replaced between its pieces" {
   backup = io.read("car/state")
   store.set(["1", "1"])
   large = [Change { position: 0, value: "2".repeat(piece_bytes + 1) }]
-  expect store.commit(large, [true, false], () => {
+  expect store.commit(large, [true, false], _ => {
     meddle(each(Meddling.all), backup) catch _ { panic("the disk works") }
     false
   }) fails io.Error { .. }
