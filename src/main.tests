@@ -818,3 +818,30 @@ test "whatever comes during a large save, it gives way just when it should, and 
       == MapItem.all.map(item => "current {item.name}={values[Int(item)].first_bytes(8)}")
   })
 }
+
+test "a warning after the last one's deadline is a new one, and one before it isn't" {
+  with_car(() => {
+    slow_syncs_to_15ms()
+    saver = saver_with("\{}")
+    saver.signal(:pwr)
+    wait(100ms)
+    saver.signal(:pwr)
+    wait(300ms)
+    saver.type_text(`{"radio": 1}` + "\n")
+    wait(200ms)
+    saver.signal(:pwr)
+    wait(200ms)
+    power_loss()
+    expect story(saver) == """
+      warning
+      finished
+      acknowledged 2
+      power outlasted the warning
+      warning
+      plan radio
+      saved radio
+      finished
+      """
+    expect next_start() == ["current radio=1"]
+  })
+}
