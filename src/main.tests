@@ -845,3 +845,36 @@ test "a warning after the last one's deadline is a new one, and one before it is
     expect next_start() == ["current radio=1"]
   })
 }
+
+// However these add up, each warning is at least 9 ms from a deadline.
+type Gap = Int where 0 <= it <= 26
+type Gaps = List<(Gap, Bool)> where 1 <= it.size <= 5
+
+test "however warnings are spaced, each is either in a window or begins a whole one" (gaps: Gaps) {
+  with_car(() => {
+    saver = saver_with("\{}")
+    var left = -1h, may_be_back = false, expected = List<Text>()
+    for (gap, has_return) in gaps {
+      pause = 50ms * gap + 9ms
+      wait(pause)
+      left -= pause
+      flicker(saver, if has_return { [:returns, :fades] } else { [:fades] }, is_by_number: true)
+      if left < 0s or has_return or may_be_back {
+        is_outlasted = left < if has_return { -1s } else { 0s }
+        expected.push(if is_outlasted { "power outlasted the warning" } else { "power returned" })
+        expected.push("warning")
+        left = 200ms
+      }
+
+      may_be_back = has_return
+    }
+
+    wait(max(left - 20ms, 0s))
+    saver.type_text(`{"radio": 1}` + "\n")
+    wait(20ms)
+    power_loss()
+    expect story(saver).lines().filter(line => line.cut(' ').0 is "power" | "warning").join(", ")
+      == expected[1..].join(", ")
+    expect next_start() == ["current radio=1"]
+  })
+}
