@@ -5,8 +5,6 @@
   saved the trip alone, a later reading of its related odometer waits for a second turn.
 - **Is a newer change to the group that's being saved one of the "waiting essential writes"?** It's
   taken not to be. So an odometer reading still waits for a save of its own related route.
-- **Is a second warning a new one if the first's deadline has passed, and no return was signaled?**
-  Until a second after that deadline it's taken as a repeat, so it saves no optional item.
 - **Should damage to an optional item cost the odometer?** One bad byte in any value that both
   indexes use makes the saver refuse to start. It could restore the other groups instead.
 - **Should a saver start on a full disk?** It refuses, since it can't copy the state, so nothing of
@@ -54,7 +52,9 @@ the saver refuses to start.
 - An item that's restored as older stays older until an accepted line gives it a value. If that's
   the restored value, it isn't written again, and keeps its time. Being older doesn't make an item
   changed: it isn't planned or listed after `finished without`, and doesn't change the exit code.
-- A warning that follows a return of power gets the whole window.
+- A warning that follows a return of power, or comes after the last one's deadline, is a new one and
+  gets the whole window. If the last is still in force after its deadline, the saver prints
+  `power outlasted the warning` first.
 - If a warning and a return of power both come before the saver sees either, their order is unknown.
   It takes them as a new warning, and gives the next warning a whole window too.
 - Any other repeated warning doesn't move the deadline. A saver that's still alive a second after

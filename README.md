@@ -110,7 +110,8 @@ Proved:
   group that's saved, or fails its third try, goes behind all of the others. Only that, or a change
   in the power, alters their order.
 - A save uses up only its own group's tries. A warning or a return of power gives every group three
-  new ones, and every warning gets the same window.
+  new ones, and every warning gets the same window. The schedule takes a warning for a repeat just
+  when another is in force, and its deadline hasn't passed.
 - The schedule picks no save only when each change that still has its turn is optional, and its
   group's estimate is more than the time that's left.
 - In a plan, a group is essential if one of its changed items is. Its importance is that of its

@@ -39,7 +39,7 @@ default Inbox = Arrivals {}
 
 pub type Ending = stopped | input_failed(io.Error)
 
-pub type PowerSignal = warning(MonotonicTime) | restored(MonotonicTime)
+pub type PowerSignal = warning(MonotonicTime, may_be_back: Bool) | restored(MonotonicTime)
 pub data Input { lines: List<Frozen<Line>> = [], bytes: Int = 0, ending: Ending? = none }
 
 type Arrivals {
@@ -140,8 +140,8 @@ pub fn listen(signals: sockets.SignalQueue) {
     while signals.next(wait: 0s) is some(kind) { kinds.push(kind) }
 
     (is_warned, is_restored) = (kinds.has(:pwr), kinds.has(:usr1))
-    if is_restored or (is_warned and may_be_back) { Inbox.add_signal(:restored(now)) }
-    if is_warned { Inbox.add_signal(:warning(now)) }
+    if is_restored { Inbox.add_signal(:restored(now)) }
+    if is_warned { Inbox.add_signal(:warning(now, may_be_back)) }
     if is_warned or is_restored { may_be_back = is_warned and is_restored }
     if kinds.any(kind => kind is not :pwr | :usr1) { Inbox.request_stop() }
   }

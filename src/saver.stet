@@ -111,7 +111,15 @@ fn follow_power(edit turns: Schedule) {
 
   for signal in inbox.collect_signals() {
     match signal {
-      :warning(at) => if turns.warn(at) { say("warning") }
+      :warning(at, may_be_back) => {
+        if turns.is_past_deadline(at) {
+          say("power outlasted the warning")
+        } else if may_be_back and turns.restore_power(at) {
+          say("power returned")
+        }
+
+        if turns.warn(at) { say("warning") }
+      }
       :restored(at) => if turns.restore_power(at) { say("power returned") }
     }
   }

@@ -71,11 +71,12 @@ fn Schedule.change_power(edit self, power: Power, at: MonotonicTime) {
 
 // Returns whether the warning is news.
 pub fn Schedule.warn(edit self, at: MonotonicTime) -> Bool {
-  // A repeated warning buys no more time.
-  claim @power == if old @power is :steady { Power.fading(at + @window) } else { old @power }
+  // A repeat up to the deadline buys no more time, and any other warning gets a whole window.
+  claim result == (old @power is :steady or (old @power is :fading(deadline) and at > deadline))
+  claim @power == if result { Power.fading(at + @window) } else { old @power }
   claim if result { is_fresh(self) } else { identical(self, old self) }
 
-  if @power is not :steady { return false }
+  if @power is :fading(_) and not @is_past_deadline(at) { return false }
   @change_power(:fading(at + @window), at)
   true
 }
@@ -89,6 +90,10 @@ pub fn Schedule.restore_power(edit self, at: MonotonicTime) -> Bool {
   if @power is :steady { return false }
   @change_power(:steady, at)
   true
+}
+
+pub fn Schedule.is_past_deadline(self, at: MonotonicTime) -> Bool {
+  @power is :fading(deadline) and at > deadline
 }
 
 pub fn Schedule.has_outlasted_warning(self, now: MonotonicTime) -> Bool {
