@@ -5,8 +5,8 @@
   saved the trip alone, a later reading of its related odometer waits for a second turn.
 - **Is a newer change to the group that's being saved one of the "waiting essential writes"?** It's
   taken not to be. So an odometer reading still waits for a save of its own related route.
-- **Should damage to an optional item cost the odometer?** One bad byte in any value that both
-  indexes use makes the saver refuse to start. It could restore the other groups instead.
+- **What if the latest save's value is bad, and so is the earlier one of the same group?** That's
+  just what a torn save of a damaged item leaves, so it's taken as damage to that group.
 - **Should a saver start on a full disk?** It refuses, since it can't copy the state, so nothing of
   that trip is saved.
 - **How many items must it hold, and how large?** It's taken to be hundreds, of up to some tens of
@@ -16,7 +16,8 @@
 
 ## Rules that must always hold
 1. My odometer never comes back lower than the last value that was confirmed as saved.
-2. Related items come back from the same moment, wherever the power was cut and whatever gave way.
+2. Related items come back from the same moment, or are all unset, wherever the power was cut and
+   whatever gave way or was damaged.
 3. Essential items are attempted before optional ones, however little time there is. During a
    warning, an optional save never begins while an essential change is waiting to be attempted.
 4. An item that hasn't changed isn't written.
@@ -25,10 +26,12 @@
 6. An optional item is left out only if recent write times say that it won't fit.
 7. If the power returns midway, nothing is lost, and the next warning works like the first.
 8. During a warning, no group has two turns while another's essential change waits for one.
+9. Passing over a damaged group never lowers or unsets my odometer, and no damaged value is ever
+   restored.
 
-A disk that spoils synced data is outside these promises. Damage to the latest save looks like a
-torn write, so the save before it is restored, with a `note` line in the report. If neither is whole,
-the saver refuses to start.
+Beyond rules 2 and 9, a disk that spoils synced data is outside these promises. Damage to the latest
+save alone looks like a torn write, so the save before it is restored, with a `note` line in the
+report, even if its odometer is lower.
 
 ## Other rules
 - Saving goes in rounds. Each group has one turn in a round, with three tries if the disk fails. An
@@ -75,6 +78,11 @@ the saver refuses to start.
   holds. Lines that are sent after it may be left.
 - A folder's items are fixed by `init`, which never replaces a state. A missing state is an error,
   and not a new car.
+- If a value that both the latest save and the one before it use is damaged, every item of its group
+  comes back as `older NAME unset`. Everything else comes back as it would have without that damage,
+  also after a torn save.
+- If such a group has a counter, or the list of items or both indexes are damaged, `run` and
+  `report` exit with 1, and leave the file alone.
 - A start copies the state file, so it needs that much free space. Saves overwrite it in place.
 - If the state file is moved, cut short or replaced while a saver runs, its later saves fail and
   leave the new file alone. A replacement in the middle of a save may go unnoticed.

@@ -38,6 +38,8 @@ new values, which all change at one moment. While the power is steady, it saves 
 
 | It prints | Meaning |
 |-|-|
+| `note an unfinished or damaged write was passed over` | One of the last two saves isn't whole, so the other is restored |
+| `note damaged NAMES` | These items are older and unset, since a value in their group was damaged. It follows any other note, and is gone once a run has started from the state. `report` changes nothing |
 | `current NAME TIME VALUE`, `older NAME TIME VALUE` | An item as restored, and when it was saved, or `unset`. An older one had a later value that was lost, and stays older until a line gives it a value |
 | `ready` | The report is over |
 | `acknowledged N` | The changes up to line N are either saved, or sure to be reported as older |
@@ -74,12 +76,19 @@ Proved:
 - Whatever bytes a cut leaves in the spare places, a start restores the last confirmed save, unless
   the other index is no earlier and matches all of its checksums. Once all of a save's writes are in
   the file, a start restores that save (src/image_cuts.stet).
+- Each value that's restored has the length and checksum in its entry of the restored index.
+- Of the save that a start has chosen, each group with a bad value comes back wholly unset and
+  older, and every other item as it was saved. That's an error just if such a group has a counter.
+- If a start succeeds, and the later index has no bad value that the earlier one doesn't share, each
+  counter is as the later index has it. So is every item that isn't listed as damaged. The same
+  holds of an index that's the only one that can be read.
 - The copy that a start writes holds what it restored, given that each value fits its item.
 
 These stop at the disk. They're about the calls that a save makes, and about the bytes that a start
 reads, and no proof joins the two. That assumes a disk that keeps what it has synced and whose torn
 writes stay inside their 4 KB blocks, that no torn write matches its checksum, and that no other
-program changes the file. Noticing a file that has been replaced is only tested.
+program changes the file. Noticing a file that has been replaced is only tested, as are the report's
+notes, and going back to the earlier save when it's damaged and the later one is torn.
 
 ### Items and confirmations
 Proved:
@@ -140,6 +149,7 @@ simulated machine, with kills, power cuts and failing syncs.
 - src/busy_trips.tests adds a second essential item, saves in several pieces, saves that give way,
   and garbled writes. Its model also checks the contents and the order of every save, that "older"
   is true, and that power which returns leaves nothing unsaved.
+- src/damage.tests damages values after drawn saves and tears, and compares the whole report.
 - The scripts in test/ try the built program with real signals, pipes and locks, a long line and a
   stalled reader. No real power was cut.
 

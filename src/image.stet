@@ -3,14 +3,14 @@
 //     header | index | index | first item | first item | second item | second item | ...
 //
 // Each pair has a side that's in use and a spare one. A save writes the changed values and a new
-// index to spare sides only. An index counts only if it and all the values that it names match
+// index to spare sides only. A save counts only if its index and all the values that it wrote match
 // their checksums, so one sync is enough, in whatever order the disk does the writes.
 import bytes { Bytes }
 import crc
 import ./catalog { Item }
 import ./dashboard { Change }
 
-part image_cuts
+part image_cuts, image_damage
 
 const block_bytes = 4096
 const frame_head_bytes = 12  // a checksum and a length
@@ -46,7 +46,11 @@ pub spec fn is_consistent(contents: Contents) -> Bool {
   }
 }
 
-pub data Restored { contents: Contents, has_broken_write: Bool }
+pub data Restored {
+  contents: Contents,
+  has_broken_write: Bool,
+  damaged: List<Text> = [],  // the names of the items that were unset for damage to their group
+}
 
 pub data Damaged {}
 
@@ -266,7 +270,7 @@ pub fn Image.new(contents: Contents) -> Image {
   Image { file, layout, index: Index { sequence: 1, entries } }
 }
 
-// Returns the latest state that was written in full.
+// Returns the latest state that was written in full, without any group that has been damaged since.
 pub fn restore(file: [u8]) -> Restored {
   claim if succeeds {
     every at, value in result.contents.values { describes(result.contents.entries[at], value) }
@@ -275,12 +279,30 @@ pub fn restore(file: [u8]) -> Restored {
   // If either side has a whole save, what comes back is a whole save that's no earlier.
   claim every layout: Layout {
     every side: Side {
-      if has_layout(file, layout) and read_side(file, layout, side) is some((index, values)) {
-        succeeds
-          and (is_from(result, index, values)
-            or (read_side(file, layout, 1 - side) is some((other, other_values))
-              and other.sequence >= index.sequence
-              and is_from(result, other, other_values)))
+      every values: List<Text> {
+        if has_layout(file, layout)
+            and index_at(file, layout, side) is some(index)
+            and has_values(file, layout, index, values) {
+          succeeds
+            and (is_from(result, index, values)
+              or is_from_side(result, file, layout, 1 - side, since: index.sequence))
+        }
+      }
+    }
+  }
+
+  // Damage that isn't the latest save's alone never takes a counter back, or unsets it.
+  claim every layout: Layout {
+    every side: Side {
+      if succeeds
+          and has_layout(file, layout)
+          and read_side(file, layout, side) is some(save)
+          and stands(save, read_side(file, layout, 1 - side)) {
+        every at, item in result.contents.items {
+          if item.counter or not result.damaged.has(item.name) {
+            is_kept(result.contents, save, at)
+          }
+        }
       }
     }
   }
@@ -290,16 +312,43 @@ pub fn restore(file: [u8]) -> Restored {
   layout = Layout.new(header.items, frame_head_bytes + payload.size)
   if file.size != layout.file_bytes { fail Damaged {} }
 
-  whole = [0, 1].filter_map(side => read_side(file, layout, side))
-  (index, values) = whole.max_by(((each, _)) => each.sequence) else fail Damaged {}
-  Restored {
-    contents: Contents { items: header.items, entries: index.entries, values },
-    has_broken_write: whole.size < 2,
+  (first, second) = (read_side(file, layout, 0), read_side(file, layout, 1))
+  prove every other: Layout {
+    if has_layout(file, other) { other == layout }
   }
+
+  prove every values: List<Text> {
+    if first is some(found) and has_values(file, layout, found.index, values) {
+      is_intact(found) and every at, value in values { found.values[at] == value }
+    }
+  }
+
+  prove every values: List<Text> {
+    if second is some(found) and has_values(file, layout, found.index, values) {
+      is_intact(found) and every at, value in values { found.values[at] == value }
+    }
+  }
+
+  (save, has_broken_write) = choose_save(first, second)
+  without_damaged_groups(header.items, save, has_broken_write)
 }
 
 spec fn is_from(restored: Restored, index: Index, values: [Text]) -> Bool {
   restored.contents.entries == index.entries and restored.contents.values == values
+}
+
+// What's restored is a whole save on that side, whose number is at least `since`.
+spec fn is_from_side(
+  restored: Restored,
+  file: [u8],
+  layout: Layout,
+  side: Int,
+  since: Int,
+) -> Bool {
+  index_at(file, layout, side) is some(index)
+    and index.sequence >= since
+    and restored.contents.entries == index.entries
+    and has_values(file, layout, index, restored.contents.values)
 }
 
 spec fn has_layout(file: [u8], layout: Layout) -> Bool {
@@ -311,11 +360,13 @@ spec fn has_layout(file: [u8], layout: Layout) -> Bool {
     and file.size == layout.file_bytes
 }
 
+spec fn index_at(file: [u8], layout: Layout, side: Int) -> Index? {
+  bytes.try_decode<Index>(try payload_at(file, start_of(layout.indexes, side)))
+}
+
 // Whether `index` is on that side of the file, and each of the `values` is where it says.
 spec fn is_whole(file: [u8], layout: Layout, side: Side, index: Index, values: [Text]) -> Bool {
-  payload_at(file, start_of(layout.indexes, side)) is some(payload)
-    and bytes.try_decode<Index>(payload) == index
-    and has_values(file, layout, index, values)
+  index_at(file, layout, side) == index and has_values(file, layout, index, values)
 }
 
 spec fn has_values(file: [u8], layout: Layout, index: Index, values: [Text]) -> Bool {
@@ -325,25 +376,34 @@ spec fn has_values(file: [u8], layout: Layout, index: Index, values: [Text]) -> 
   }
 }
 
-fn read_side(file: [u8], layout: Layout, side: Side) -> (Index, List<Text>)? {
-  // A save is read just when all of it is there.
-  claim if result is some((index, values)) { is_whole(file, layout, side, index, values) }
-  claim every index: Index {
-    every values: List<Text> {
-      if is_whole(file, layout, side, index, values) { result == (index, values) }
+fn read_side(file: [u8], layout: Layout, side: Side) -> Save? {
+  claim (result is not none) == (index_at(file, layout, side)?.entries.size == layout.values.size)
+  claim if result is some(save) {
+    index_at(file, layout, side) == save.index and every at, entry in save.index.entries {
+      is_read_truly(save.values[at], file, layout.values[at], entry)
     }
   }
 
   index = try bytes.try_decode<Index>(try unframe(file, layout.indexes.offset(side)))
   if index.entries.size != layout.values.size { return none }
+  values =
+    List.filled_by(index.entries.size, at => read_value(file, layout.values[at], index.entries[at]))
+  Save { index, values }
+}
 
-  var values = List<Text>()
-  for at, entry in index.entries {
-    start = layout.values[at].offset(entry.side)
-    value = try file.slice(start, start + entry.length)
-    if crc.crc64(0, value) != entry.checksum { return none }
-    values.push(try value.utf8())
+// A value is found just when it's in its place, and matches its checksum.
+spec fn is_read_truly(found: Text?, file: [u8], pair: Pair, entry: Entry) -> Bool {
+  every value: Text {
+    (found == value)
+      == (describes(entry, value) and appears_at(file, value, start_of(pair, entry.side)))
   }
+}
 
-  (index, values)
+fn read_value(file: [u8], pair: Pair, entry: Entry) -> Text? {
+  claim is_read_truly(result, file, pair, entry)
+
+  start = pair.offset(entry.side)
+  value = try file.slice(start, start + entry.length)
+  if crc.crc64(0, value) != entry.checksum { return none }
+  try value.utf8()
 }

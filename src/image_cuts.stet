@@ -30,15 +30,10 @@ pub proof fn confirmed_save_stands(
   claim holds(file, layout, index, values)
   claim if restore(file) returns restored {
     is_from(restored, index, values)
-      or (read_side(file, layout, 1 - index.side()) is some((later, later_values))
-        and later.sequence >= index.sequence
-        and is_from(restored, later, later_values))
+      or is_from_side(restored, file, layout, 1 - index.side(), since: index.sequence)
   }
 
   spares_are_apart(was, file, layout, index, values)
-  prove read_side(file, layout, index.side()) is some((found, found_values))
-    and found == index
-    and found_values == values
 }
 
 // Once all of a save's writes are in the file, a start restores that save: each changed item has
@@ -79,12 +74,6 @@ pub proof fn finished_save_comes_back(
   spares_are_apart(was, file, layout, index, values)
   prove payload_at(file, start_of(layout.indexes, next.side())) == payload_at(encoded, 0)
   prove has_values(file, layout, next, next_values)
-  prove read_side(file, layout, index.side()) is some((found, found_values))
-    and found == index
-    and found_values == values
-  prove read_side(file, layout, next.side()) is some((found, found_values))
-    and found == next
-    and found_values == next_values
 }
 
 spec fn is_stored(file: [u8], data: [u8], pair: Pair, side: Int) -> Bool {

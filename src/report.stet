@@ -3,8 +3,8 @@ import time
 import ./image { Restored }
 
 pub fn lines(restored: Restored) -> List<Text> {
-  // After any note, each item has a line, which calls it current only if it isn't marked as older.
-  spec notes = if restored.has_broken_write { 1 } else { 0 }
+  // After any notes, each item has a line, which calls it current only if it isn't marked as older.
+  spec notes = [restored.has_broken_write, restored.damaged != []].count(is_noted => is_noted)
   claim result.size == notes + restored.contents.items.size
   claim every at, entry in restored.contents.entries {
     line = result[notes + at]
@@ -18,6 +18,8 @@ pub fn lines(restored: Restored) -> List<Text> {
   if restored.has_broken_write {
     report.push("note an unfinished or damaged write was passed over")
   }
+
+  if not restored.damaged.is_empty() { report.push("note damaged {restored.damaged.join(" ")}") }
 
   for at, entry in contents.entries {
     status = if entry.is_older { "older" } else { "current" }
