@@ -166,11 +166,29 @@ pub fn Schedule.should_give_way(
   }
 
   :fading(deadline) = @power else return false
-  others = @waiting(board, timings).filter(each => each.is_essential and each.group != saving.group)
+  others = @essential_groups_waiting(board).filter(group => group != saving.group)
   if not saving.is_essential { return @power != planned_under or not others.is_empty() }
-  saving.has_optional
-    and others.any(other => not other.has_optional and other.last_turn == 0)
-    and plan.is_time_short(others, deadline - now - rest)
+  if not saving.has_optional { return false }
+  writes = others.map(group => candidate_for(group, board, timings))
+  writes.any(write => not write.has_optional and @turns.last_of(write.group) == 0)
+    and plan.is_time_short(writes, deadline - now - rest)
+}
+
+fn Schedule.essential_groups_waiting(self, board: Dashboard) -> List<Size> {
+  claim every cell in board.cells {
+    if @is_urgent(cell) { result.has(cell.group) }
+  }
+
+  claim every group in result { has_change(group, board, essential: true) }
+
+  var groups = List<Size>()
+  for cell in board.cells {
+    if cell.item.essential and cell.is_changed() and (@has_turn(cell.group) or @is_urgent(cell)) {
+      groups.push_unique(cell.group)
+    }
+  }
+
+  groups
 }
 
 // Plans the rest of this round.
@@ -195,16 +213,10 @@ pub fn Schedule.steps(self, board: Dashboard, timings: Timings, now: MonotonicTi
     }
   }
 
-  plan.choose(
-    @waiting(board, timings),
-    if @power is :fading(deadline) { deadline - now } else { forever },
-  )
-}
-
-fn Schedule.waiting(self, board: Dashboard, timings: Timings) -> List<Candidate> {
-  candidates(board, timings)
+  waiting = candidates(board, timings)
     .filter(candidate => @is_waiting(candidate.group, board))
     .map(candidate => Candidate { ..candidate, last_turn: @turns.last_of(candidate.group) })
+  plan.choose(waiting, if @power is :fading(deadline) { deadline - now } else { forever })
 }
 
 fn Schedule.has_turn(self, group: Size) -> Bool {
