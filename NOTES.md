@@ -7,12 +7,6 @@
   taken not to be. So an odometer reading still waits for a save of its own related route.
 - **What if the latest save's value is bad, and so is the earlier one of the same group?** That's
   just what a torn save of a damaged item leaves, so it's taken as damage to that group.
-- **Should a saver start on a full disk?** It refuses, since it can't copy the state, so nothing of
-  that trip is saved.
-- **How many items must it hold, and how large?** It's taken to be hundreds, of up to some tens of
-  MB. Each save writes about 20 bytes of index for every item, changed or not. The estimates leave
-  out planning, which takes 0.5 ms a save with 1,000 changed groups and 50 ms with 10,000. Copying a
-  large value can hold up a warning by 1 ms for each MB.
 
 ## Rules that must always hold
 1. My odometer never comes back lower than the last value that was confirmed as saved.
@@ -50,7 +44,9 @@ report, even if its odometer is lower.
 - Importance is a rank. Several lesser items never push out a more important one that fits.
 - A group ranks as its highest changed item. Of two that rank alike, the quicker goes first.
 - An estimate comes from the median of the last five small saves and of the last five large ones,
-  plus a quarter.
+  plus a quarter. It leaves out planning, and copying a large value, which can hold up a warning by
+  1 ms for each MB.
+- Each save writes about 20 bytes of index for every item, changed or not.
 - An item that goes back to its saved value is unchanged. Values are compared as JSON text.
 - An item that's restored as older stays older until an accepted line gives it a value. If that's
   the restored value, it isn't written again, and keeps its time. Being older doesn't make an item
@@ -83,7 +79,6 @@ report, even if its odometer is lower.
   also after a torn save.
 - If such a group has a counter, or the list of items or both indexes are damaged, `run` and
   `report` exit with 1, and leave the file alone.
-- A start copies the state file, so it needs that much free space. Saves overwrite it in place.
 - If the state file is moved, cut short or replaced while a saver runs, its later saves fail and
   leave the new file alone. A replacement in the middle of a save may go unnoticed.
 - While a saver runs, another saver or a report on its folder gives up after 2 s.

@@ -25,6 +25,15 @@ Or by hand:
 | `counter` | If true, it's a whole number that can't go down. An item named `odometer` must be one |
 | `related` | Any items that have to come back from the same moment. This goes both ways, and through chains |
 
+The saver is meant for up to 500 items of up to 20 MB each. It doesn't enforce that.
+
+**A start needs as much free space as the state file takes,** since it writes a new copy. On a full
+disk, `run` refuses to start, exits with 1 and leaves the state as it was. Saves and `report` need no
+free space. The file takes twice the sum of the items' sizes, each rounded up to 4 KB, plus the list
+of items and two indexes, which come to 12 KB for a few items and about 80 KB for 500. That's 4.1 MB
+for example/items.json, and 20 GB for 500 items of 20 MB. A start or a report also needs memory of
+about twice the file's size.
+
 ## Running
 `run` prints the report, and then reads changes from standard input. Each line is a JSON object of
 new values, which all change at one moment. While the power is steady, it saves every `--interval`

@@ -66,6 +66,17 @@ test "a full disk doesn't stop a save" {
   store.set([long_value(1), long_value(1)])
 }
 
+test "a start needs as much free space as the state takes, and leaves it alone without that" {
+  _ = new_store(5000)
+  state = io.read("car/state")
+  Fs.free_bytes = each(0, state.size - 1)
+  expect open("car") fails io.Error { reason: :full, .. }
+  expect io.read("car/state") == state and saved_values() == ["", ""]
+
+  Fs.free_bytes = state.size
+  _ = open("car")
+}
+
 test "a large save that gives way leaves the old value" {
   var store = new_store(piece_bytes + 1)
   store.set(["1"])
