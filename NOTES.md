@@ -5,8 +5,9 @@
   saved the trip alone, a later reading of its related odometer waits for a second turn.
 - **Is a newer change to the group that's being saved one of the "waiting essential writes"?** It's
   taken not to be. So an odometer reading still waits for a save of its own related route.
-- **What if the latest save's value is bad, and so is the earlier one of the same group?** That's
-  just what a torn save of a damaged item leaves, so it's taken as damage to that group.
+- **What if neither save is whole, and the file can't show that they share the damage?** That's so
+  if one index can't be read, or if each save has its own bad value in one group. A torn save on top
+  of one bad byte leaves just that, so the group is passed over, unless it has a counter.
 
 ## Rules that must always hold
 1. My odometer never comes back lower than the last value that was confirmed as saved.

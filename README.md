@@ -85,7 +85,7 @@ Proved:
 - Whatever bytes a cut leaves in the spare places, a start restores the last confirmed save, unless
   the other index is no earlier and matches all of its checksums. Once all of a save's writes are in
   the file, a start restores that save (src/image_cuts.stet).
-- Each value that's restored has the length and checksum in its entry of the restored index.
+- Each value that's restored matches its checksum.
 - Of the save that a start has chosen, each group with a bad value comes back wholly unset and
   older, and every other item as it was saved. That's an error just if such a group has a counter.
 - If a start succeeds, and the later index has no bad value that the earlier one doesn't share, each
