@@ -1,13 +1,14 @@
 # Notes
 
 ## Open questions about the spec
-- **Is a save of only optional items a turn for its group?** It's taken to be. So once a warning has
-  saved the trip alone, a later reading of its related odometer waits for a second turn.
-- **Is a newer change to the group that's being saved one of the "waiting essential writes"?** It's
-  taken not to be. So an odometer reading still waits for a save of its own related route.
-- **What if neither save is whole, and the file can't show that they share the damage?** That's so
-  if one index can't be read, or if each save has its own bad value in one group. A torn save on top
-  of one bad byte leaves just that, so the group is passed over, unless it has a counter.
+- **Which note does an update print if the damaged value was the very last one saved?** The ticket's
+  case 7 expects `note damaged radio`, but also has the state read as `report` reads it. Until
+  another save or start has followed the radio's, that damage looks just like a torn write. So both
+  commands then print `note an unfinished or damaged write was passed over`. The rest of the case
+  holds either way.
+- **Should an update be refused if it leaves too little space for the next start?** It's taken not
+  to be, since the ticket gives no such limit. That can happen only if the file grows, and README.md
+  says how much to have free.
 
 ## Rules that must always hold
 1. My odometer never comes back lower than the last value that was confirmed as saved.
@@ -23,6 +24,11 @@
 8. During a warning, no group has two turns while another's essential change waits for one.
 9. Passing over a damaged group never lowers or unsets my odometer, and no damaged value is ever
    restored.
+10. Wherever the power is cut during an update, the next start has the whole old state or the whole
+    new one. Once `updated` is printed, it has the new one.
+11. No update, or series of updates, lowers or unsets my odometer. Without `--allow-loss`, none
+    loses any value.
+12. An update never makes an older item current, and rule 2 holds of its new relations.
 
 Beyond rules 2 and 9, a disk that spoils synced data is outside these promises. Damage to the latest
 save alone looks like a torn write, so the save before it is restored, with a `note` line in the
@@ -39,7 +45,7 @@ report, even if its odometer is lower.
 - Related changes go in one write, which is essential if any of them is.
 - During a warning, essential groups take turns, whatever their importance and whatever they carry.
   None gets another until each other waiting one has had a turn since its last. A turn is over once
-  its group is saved, or has failed three tries.
+  its group is saved, or has failed three tries. A save of only optional items is a turn too.
 - First turns go by importance. But when the waiting essential writes aren't all expected to fit in
   the time left, those that hold only essential items have theirs first. None is skipped.
 - Importance is a rank. Several lesser items never push out a more important one that fits.
@@ -67,22 +73,34 @@ report, even if its odometer is lower.
     for its first turn in this warning, and the other groups' waiting essential writes and the rest
     of this one aren't all expected to fit in the time left.
 - A save that gives way loses no turn or try, and is planned again whole. A save of only essential
-  items never gives way.
+  items never gives way, and no save gives way to a newer change in its own group.
 - Saving goes on while a line is read and parsed. Its changes, and those of later lines, count from
   when that's done.
 - A stop during a warning keeps to the plan, and saves the rest only once the power is back.
 - A stop signal first takes in the input that's waiting, up to 1 MB, which is the most that a pipe
   holds. Lines that are sent after it may be left.
-- A folder's items are fixed by `init`, which never replaces a state. A missing state is an error,
-  and not a new car.
+- A folder's items are set by `init`, which never replaces a state, and changed only by `update`. A
+  missing state is an error, and not a new car.
 - If a value that both the latest save and the one before it use is damaged, every item of its group
   comes back as `older NAME unset`. Everything else comes back as it would have without that damage,
-  also after a torn save.
-- If such a group has a counter, or the list of items or both indexes are damaged, `run` and
-  `report` exit with 1, and leave the file alone.
+  also after a torn save. The same goes for a bad value if one index can't be read, or if each save
+  has its own bad value in one group.
+- If such a group has a counter, or the list of items or both indexes are damaged, `run`, `report`
+  and `update` exit with 1, and leave the file alone.
 - If the state file is moved, cut short or replaced while a saver runs, its later saves fail and
   leave the new file alone. A replacement in the middle of a save may go unnoticed.
-- While a saver runs, another saver or a report on its folder gives up after 2 s.
+- While a saver or an update runs, a saver, a report or an update on its folder gives up after 2 s.
 - Standard output never holds up a save. Past 100,000 unread lines, more are dropped and then counted
   in a `dropped N lines`. At the exit, the reader gets 5 s to catch up, and the saver is gone
   within 12 s. But an error message waits for room on standard error.
+- In an update, an item takes over the stored item of its own name, or else the one that its `was`
+  names, with its value, its time and its mark. Any other item is added, as current and unset. A
+  stored item that nothing takes over is dropped. `was` isn't stored.
+- A new group that has a value is cleared if one of its values doesn't suit its new item, or if it
+  joins items from different old groups and any of them is older, even one that's unset. An added
+  item is from no old group, and is never cleared.
+- A value suits an item just if a run would accept it. So `1.0`, `1e3` and 2^64 suit no counter.
+- Clearing a group, or dropping an item that has a value, needs `--allow-loss`. A stored counter
+  that has a value is never dropped, cleared, renamed or made an ordinary item.
+- An update prints nothing on standard output until the new state is on the disk, so one that fails
+  prints nothing there. It writes a whole new file even if everything is kept.
