@@ -1,4 +1,5 @@
 // The items that a dashboard holds, as the operator describes them.
+import format { Flat }
 import json { Json }
 
 pub type Name = Text where is_name(it), "must be letters, digits and underscores"
@@ -13,7 +14,17 @@ pub data Item is Json {
   related: List<Name> = [],
 }
 
-pub type Problem = repeated(Text) | unknown_relation(Text) | odometer_may_fall
+// An item as a list gives it. Only an update needs its former name, so that isn't stored.
+pub data Listed is Json { fields: Flat<Item>, was: Name? = none }
+
+pub fn Listed.item(self) -> read Item { @fields.value }
+
+pub type Problem =
+  | repeated(Text)
+  | unknown_relation(Text)
+  | odometer_may_fall
+  | repeated_former_name(Text)
+  | former_name_in_use(Text)
 
 Problem is Shown {
   fn text(self) -> LogLine {
@@ -21,6 +32,8 @@ Problem is Shown {
       :repeated(name) => "two items are named {name}"
       :unknown_relation(name) => "{name} is listed as related, but isn't an item"
       :odometer_may_fall => "the odometer has to be a counter"
+      :repeated_former_name(name) => "two items have {name} as their `was`"
+      :former_name_in_use(name) => "{name} is given as a `was`, but is still an item"
     }
   }
 }
@@ -41,7 +54,19 @@ pub fn parse(source: [u8]) -> List<Item> {
     every item in result { item.counter or item.name != "odometer" }
   }
 
-  items = json.decode_strict<List<Item>>(source)
+  items_of(parse_list(source))
+}
+
+pub fn items_of(list: [Listed]) -> List<Item> { list.map(listed => copy listed.item()) }
+
+pub fn parse_list(source: [u8]) -> List<Listed> {
+  claim if succeeds { has_distinct_names(items_of(result)) }
+  claim if succeeds {
+    every item in items_of(result) { item.counter or item.name != "odometer" }
+  }
+
+  list = json.decode_strict<List<Listed>>(source)
+  items = items_of(list)
   var names = Set<Text>()
   for item in items {
     if names.has(item.name) { fail Problem.repeated(item.name) }
@@ -55,7 +80,19 @@ pub fn parse(source: [u8]) -> List<Item> {
     }
   }
 
-  items
+  check_former_names(list, names)
+  list
+}
+
+// No stored item may be taken over twice.
+fn check_former_names(list: [Listed], names: Set<Text>) {
+  var former_names = Set<Text>()
+  for listed in list {
+    was = listed.was else continue
+    if names.has(was) { fail Problem.former_name_in_use(was) }
+    if former_names.has(was) { fail Problem.repeated_former_name(was) }
+    former_names.add(was)
+  }
 }
 
 // Whether each item has the same label as those that it lists as related.
