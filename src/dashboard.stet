@@ -98,11 +98,15 @@ pub fn Cell.live(self) -> Str {
   if @unsaved is some(value) { value } else { @saved }
 }
 
+// Says why the item can't hold this value, whatever it holds now.
+pub fn misfit(item: Item, value: Str) -> Refusal? {
+  if value.size > item.size { return :too_large(item.name) }
+  if item.counter and value.to_u64() is none { :not_a_count(item.name) } else { none }
+}
+
 fn Cell.refusal(self, value: Str) -> Refusal? {
-  if value.size > @item.size { return :too_large(@item.name) }
-  if not @item.counter { return none }
-  if value.to_u64() is none { return :not_a_count(@item.name) }
-  if reading(value) < reading(@live()) { :would_fall(@item.name) } else { none }
+  if misfit(@item, value) is some(refusal) { return refusal }
+  if @item.counter and reading(value) < reading(@live()) { :would_fall(@item.name) } else { none }
 }
 
 pub fn Dashboard.new(items: [Item], saved: [Text], lost: [Bool]) -> Dashboard {

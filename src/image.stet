@@ -40,6 +40,8 @@ Index is Bytes { is_saved = true }
 pub data Contents { items: List<Item>, entries: List<Entry>, values: List<Text> }
   where items.size == entries.size == values.size
 
+pub fn Contents.has_value(self, at: Size) -> Bool { not @values[at].is_empty() }
+
 pub spec fn is_consistent(contents: Contents) -> Bool {
   every at, value in contents.values {
     describes(contents.entries[at], value) and value.size <= contents.items[at].size
@@ -173,6 +175,8 @@ fn entry_for(value: Str, side: Side, saved_at: Moment?) -> Entry {
   Entry { side, length: value.size, checksum: crc.crc64(0, value), saved_at, is_older: false }
 }
 
+pub fn Entry.unset(is_older: Bool) -> Entry { Entry { ..entry_for("", 0, none), is_older } }
+
 pub fn Index.encode(self) -> List<u8> {
   claim encodes(result, self)
 
@@ -216,7 +220,7 @@ fn unframe(file: [u8], at: Size) -> [u8]? {
 pub fn Contents.unset(items: [Item]) -> Contents {
   Contents {
     items,
-    entries: List.filled(items.size, entry_for("", 0, none)),
+    entries: List.filled(items.size, Entry.unset(is_older: false)),
     values: List.filled(items.size, ""),
   }
 }

@@ -112,7 +112,7 @@ fn without_damaged_groups(items: [Item], save: Save, has_broken_write: Bool) -> 
       values.push(value)
     } else {
       if item.counter { fail Damaged {} }
-      entries.push(Entry { ..entry_for("", 0, none), is_older: true })
+      entries.push(Entry.unset(is_older: true))
       values.push("")
       damaged.push(item.name)
     }
