@@ -6,25 +6,41 @@ import ./dashboard
 import ./report
 import ./saver
 import ./store
+import ./update
 
 // Saves a dashboard's state before the power fades.
 type Command =
   | init(folder: cli.File, items: cli.File)  // make a new state for the items in a JSON file
   | run(folder: cli.File, Settings)  // restore the items, then save the changes on standard input
   | report(folder: cli.File)  // say which saved items are current, and which are older
+  // change the items, and keep the values
+  | update(folder: cli.File, items: cli.File, UpdateOptions)
 
 data Settings {
   window: Positive = 200ms,  // how long the power lasts after a warning
   interval: Positive = 30s,  // how often to save while the power is steady
 }
 
+data UpdateOptions {
+  allow_loss: Bool,  // let it drop or clear values, though never a counter's
+}
+
 type Positive = Duration where it > 0s, "must be more than 0"
 
 Command is cli.Cli
 Settings is cli.Cli { window as "--window TIME", interval as "--interval TIME" }
+UpdateOptions is cli.Cli
 
 // Only these change a file, and each has claims about what it may write.
-claim never uses files except [files.read, io.lock, store.create, store.open, store.Store.commit]
+claim never uses files except [
+  files.read,
+  io.lock,
+  store.create,
+  store.replace_items,
+  store.open,
+  store.Store.commit,
+]
+
 claim never uses dashboard.Dashboard.confirm except [saver.Saver.save]
 claim never uses saver.Saver.save except [saver.Saver.work]
 
@@ -37,8 +53,21 @@ fn perform(command: Command) -> u8 {
     :report(folder) => for line in report.lines(store.inspect(folder.path())) {
       Console.print(line)
     }
+    :update(folder, items, options) => return update_items(folder.path(), items.path(), options)
   }
 
+  0
+}
+
+fn update_items(folder: Path, items: Path, options: UpdateOptions) -> u8 {
+  list = catalog.parse_list(io.read(items))
+  decided = store.replace_items(folder, list, options.allow_loss) catch update.Refused(refused) {
+    for line in refused.lines() { io.print_error("dashsave: {line}") }
+    return 1
+  }
+
+  for line in decided.lines { Console.print(line) }
+  Console.print("updated")
   0
 }
 

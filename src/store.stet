@@ -1,10 +1,11 @@
 // The folder that holds the state file.
 import io
 import system
-import ./catalog { Item }
+import ./catalog { Item, Listed }
 import ./dashboard { Change }
 import ./image { Contents, Image, Index, Layout, Restored }
 import ./timings { Timings, piece_bytes }
+import ./update { Update }
 
 // Long enough for a report, or a saver that has just been killed, to let go of the folder.
 const lock_wait = 2s
@@ -23,6 +24,18 @@ pub fn create(folder: Path, items: [Item]) {
 pub fn inspect(folder: Path) -> Restored {
   _lock = io.lock("{folder}/", lock_wait, shared: true)
   image.restore(io.read(state_path(folder)))
+}
+
+// Gives the state a new list of items. A whole new file is renamed over the old one, so a cut
+// leaves one or the other. That's done even if nothing differs, since what was read may not be
+// synced.
+pub fn replace_items(folder: Path, list: [Listed], allows_loss: Bool) -> Update {
+  _lock = io.lock("{folder}/", lock_wait)
+  path = state_path(folder)
+  restored = image.restore(io.read(path))
+  decided = update.decide(restored, list, allows_loss)
+  io.save(path, Image.new(decided.contents).file)
+  decided
 }
 
 // The state file, open for saving. `index` is the last one that's known to be on the disk.

@@ -1,0 +1,271 @@
+// Runs the real main's updates on a simulated machine, with changes to the example's list.
+import json
+import server/scenarios {
+  CommandResult, HostProcess, becomes_true, power_loss, read_file_bytes, run_command, start_command,
+  wait, write_file,
+}
+import ./catalog { Capacity, Listed, Name }
+import ./fixtures { example_items, listed }
+import ./main
+
+with scenarios
+
+const first_trip = `{"odometer": 48200, "trip": 123, "trip_fuel": 9, `
+const comforts = `"seat": "low", "mirrors": "wide", "radio": "Jazz FM"}`
+
+fn with_saved_car(scene: fn()) {
+  run_as_written()  // With a damaged line, there would be no values to keep.
+  scenarios.run(main.main, autostart: false, files: [("items.json", example_items)], () => {
+    expect run_command("init car items.json") == CommandResult {}
+    expect run_command("run car", input: first_trip + comforts).exit_code == 0
+    scene()
+  })
+}
+
+type NewList { items: List<Listed> }
+
+fn example() -> NewList { NewList { items: catalog.parse_list(example_items) } }
+
+fn NewList.changing(take self, name: Str, change: fn(edit Listed)) -> NewList {
+  at = @items.find_where(each => each.item().name == name) else panic("{name} is listed")
+  change(edit @items[at])
+  self
+}
+
+fn NewList.sized(take self, name: Str, size: Capacity) -> NewList {
+  @changing(name, each => each.fields.value.size = size)
+}
+
+fn NewList.counting(take self, name: Str) -> NewList {
+  @changing(name, each => each.fields.value.counter = true)
+}
+
+fn NewList.relating(take self, name: Str, related: [Name]) -> NewList {
+  @changing(name, each => each.fields.value.related = related)
+}
+
+fn NewList.renaming(take self, was: Name, name: Name) -> NewList {
+  @changing(was, each => {
+    each.fields.value.name = name
+    each.was = was
+  })
+}
+
+fn NewList.without(self, name: Str) -> NewList {
+  NewList { items: @items.filter(each => each.item().name != name) }
+}
+
+fn NewList.adding(self, item: Listed) -> NewList { NewList { items: @items + [item] } }
+
+fn NewList.write(self) { write_file("new.json", json.encode(@items)) }
+
+fn report() -> List<Text> {
+  result = run_command("report car")
+  expect result.exit_code == 0
+  result.stdout.lines().map(line => Text(line))
+}
+
+fn printed(lines: [Text]) -> CommandResult { CommandResult { stdout: lines.join("\n") + "\n" } }
+
+// Expects the command to change nothing, and to fail with these lines.
+fn expect_failure(command: Str, lines: [Text]) {
+  before = read_file_bytes("car/state")
+  stderr = lines.map(line => "dashsave: {line}\n").join("")
+  expect run_command(command) == CommandResult { exit_code: 1, stderr }
+  expect read_file_bytes("car/state") == before
+}
+
+fn NewList.expect_refusal(self, reasons: [Text]) {
+  @write()
+  expect_failure(
+    "update car new.json",
+    reasons + ["the update is refused, and --allow-loss would help"],
+  )
+}
+
+fn NewList.expect_refusal_for_odometer(self, outcome: Str) {
+  @write()
+  expect_failure("update car new.json --allow-loss", [
+    "odometer is a counter with a value, and would be {outcome}",
+    "the update is refused, and --allow-loss wouldn't help",
+  ])
+}
+
+// Expects the update to keep all of the example's items but these, which need --allow-loss.
+fn NewList.expect_update(self, cleared: [Name] = []) {
+  var expected = report(), lines = List<Text>()
+  for at, item in catalog.items_of(@items) {
+    if cleared.has(item.name) { expected[at] = "older {item.name} unset" }
+    lines.push(if cleared.has(item.name) { "cleared {item.name}" } else { "kept {item.name}" })
+  }
+
+  @write()
+  flag = if cleared.is_empty() { "" } else { " --allow-loss" }
+  expect run_command("update car new.json{flag}") == printed(lines + ["updated"])
+  expect report() == expected
+}
+
+fn with_station() -> NewList {
+  example().without("route").renaming("radio", "station").adding(listed("climate", 16))
+}
+
+const first_six_kept: List<Text> = [
+  "kept odometer", "kept trip", "kept trip_fuel", "kept fault_codes", "kept seat", "kept mirrors",
+]
+
+const station_lines = first_six_kept + ["renamed radio station", "added climate", "dropped route"]
+
+// What the report should be once the list is `with_station`.
+fn station_report(before: [Text]) -> List<Text> {
+  before[..6] + [before[7].replace(" radio ", " station "), "current climate unset"]
+}
+
+test "an update keeps, renames, adds and drops items, and may be repeated" {
+  with_saved_car(() => {
+    before = report()
+    expect before[7].starts_with("current radio ") and before[7].ends_with(` "Jazz FM"`)
+    with_station().write()
+    expect run_command("update car new.json") == printed(station_lines + ["updated"])
+    power_loss()
+    expect report() == station_report(before)
+
+    input = [`{"climate": 21}`, `{"radio": 1}`, `{"odometer": 48199}`].join("\n")
+    output = run_command("run car", input: input).stdout
+    expect output.contains("\nsaved climate (")
+    expect output.contains("\nrefused 2 there's no item named radio\n")
+    expect output.contains("\nrefused 3 \"odometer\" can't go down\n")
+
+    driven = report()
+    expect run_command("update car new.json")
+      == printed(first_six_kept + ["kept station", "kept climate", "updated"])
+    expect report() == driven
+  })
+}
+
+test "a list that would take the radio over twice is invalid, for update and init alike" {
+  with_saved_car(() => {
+    (list, message) = each(
+      (
+        with_station().adding(listed("radio")),
+        "\"radio\" is given as a `was`, but is still an item",
+      ),
+      (
+        with_station().changing("climate", each => each.was = "radio"),
+        "two items have radio as their `was`",
+      ),
+    )
+
+    list.write()
+    expect_failure(each("update car new.json", "init van new.json"), [message])
+  })
+}
+
+test "mirrors that no longer fit are cleared with their new group, but only if that's allowed" {
+  with_saved_car(() => {
+    example().sized("mirrors", 6).expect_update()
+
+    small = example().sized("mirrors", 5)
+    why = "would be cleared with its group: the value is larger than the size of mirrors"
+    small.expect_refusal(["seat has a value, and {why}", "mirrors has a value, and {why}"])
+    if each(true, false) {
+      small.expect_update(cleared: ["seat", "mirrors"])
+    } else {
+      small.relating("seat", []).expect_update(cleared: ["mirrors"])
+    }
+  })
+}
+
+test "a radio that has a value is dropped only if that's allowed" {
+  with_saved_car(() => {
+    before = report()
+    example().without("radio").expect_refusal(["radio has a value, and would be dropped"])
+    expect run_command("update car new.json --allow-loss")
+      == printed(first_six_kept + ["kept route", "dropped radio", "updated"])
+    expect report() == before[..7]
+  })
+}
+
+test "nothing allows the odometer to be dropped, cleared or renamed" {
+  with_saved_car(() => {
+    too_large = "cleared with its group: the value is larger than the size of"
+    apart = example().relating("trip", ["trip_fuel"])
+    apart.without("odometer").expect_refusal_for_odometer("dropped")
+    example().sized("odometer", 4).expect_refusal_for_odometer("{too_large} odometer")
+    example().sized("trip", 2).expect_refusal_for_odometer("{too_large} trip")
+    example()
+      .renaming("odometer", "mileage")
+      .relating("trip", ["mileage", "trip_fuel"])
+      .expect_refusal_for_odometer("renamed")
+
+    apart.sized("trip", 2).expect_update(cleared: ["trip", "trip_fuel"])
+  })
+}
+
+test "an item that becomes a counter keeps a whole number, and loses any other value" {
+  with_saved_car(() => {
+    if each(true, false) {
+      example().counting("trip").expect_update()
+      expect run_command("run car", input: `{"trip": 122}`).stdout
+        .contains("\nrefused 1 \"trip\" can't go down\n")
+    } else {
+      why = `would be cleared with its group: "radio" takes a whole number from 0 up`
+      example().counting("radio").expect_refusal(["radio has a value, and {why}"])
+      example().counting("radio").expect_update(cleared: ["radio"])
+    }
+  })
+}
+
+test "current items may be joined" {
+  with_saved_car(() => example().relating("radio", [each("seat", "trip")]).expect_update())
+}
+
+fn saver_with(line: Str) -> HostProcess {
+  saver = start_command("run car")
+  saver.type_text("{line}\n")
+  expect becomes_true(5s, () => saver.stdout().contains("acknowledged 1\n"))
+  saver
+}
+
+test "an older radio stays older, and can't join another group without clearing it" {
+  with_saved_car(() => {
+    radio = report()[7]
+    _ = saver_with(`{"radio": "News"}`)
+    power_loss()
+    example().sized("radio", 9000).expect_update()
+    expect report()[7] == radio.replace("current", "older")
+
+    why = "cleared with its group: \"radio\" is older, "
+      + "and may not be from the same moment as its new group"
+    example().relating("radio", ["trip"]).expect_refusal_for_odometer(why)
+
+    joined = example().relating("radio", ["seat"])
+    group: List<Name> = ["seat", "mirrors", "radio"]
+    joined.expect_refusal(group.map(name => "{name} has a value, and would be {why}"))
+    joined.expect_update(cleared: group)
+  })
+}
+
+test "the new order, size, importance and flags apply to the next run" {
+  with_saved_car(() => {
+    before = report()
+    radio =
+      catalog.parse_list(`[{"name": "radio", "size": 10000, "importance": 200, "essential": true}]`)
+
+    NewList { items: radio + example().without("radio").items }.write()
+    expect run_command("update car new.json").exit_code == 0
+    expect report() == before[7..] + before[..7]
+
+    letters = json.quote("x".repeat(9000))
+    saver = saver_with("\{\"odometer\": 48300, \"radio\": {letters}}")
+    saver.signal(:pwr)
+    wait(200ms)
+    power_loss()
+    output = saver.stdout()
+    expect output.lines().filter_map(line => line.cut_text(" (").0.strip_prefix("saved "))
+      == ["radio", "odometer=48300"]
+
+    after = report()
+    expect after.all(line => line.starts_with("current ")) and after[2..] == before[1..7]
+    expect after[0].ends_with(" {letters}") and after[1].ends_with(" 48300")
+  })
+}
