@@ -23,6 +23,7 @@ data Settings {
 
 data UpdateOptions {
   allow_loss: Bool,  // let it drop or clear values, though never a counter's
+  dry_run: Bool,     // say what would happen, and change nothing
 }
 
 type Positive = Duration where it > 0s, "must be more than 0"
@@ -53,22 +54,27 @@ fn perform(command: Command) -> u8 {
     :report(folder) => for line in report.lines(store.inspect(folder.path())) {
       Console.print(line)
     }
-    :update(folder, items, options) => return update_items(folder.path(), items.path(), options)
+    :update(folder, items, options) => {
+      list = catalog.parse_list(io.read(items.path()))
+      update_items(folder.path(), list, options) catch update.Refused(refused) {
+        for line in refused.lines() { io.print_error("dashsave: {line}") }
+        return 1
+      }
+    }
   }
 
   0
 }
 
-fn update_items(folder: Path, items: Path, options: UpdateOptions) -> u8 {
-  list = catalog.parse_list(io.read(items))
-  decided = store.replace_items(folder, list, options.allow_loss) catch update.Refused(refused) {
-    for line in refused.lines() { io.print_error("dashsave: {line}") }
-    return 1
+fn update_items(folder: Path, list: [catalog.Listed], options: UpdateOptions) {
+  decided = if options.dry_run {
+    update.decide(store.inspect(folder), list, options.allow_loss)
+  } else {
+    store.replace_items(folder, list, options.allow_loss)
   }
 
   for line in decided.lines { Console.print(line) }
-  Console.print("updated")
-  0
+  if not options.dry_run { Console.print("updated") }
 }
 
 fn main() -> u8 {

@@ -1,8 +1,8 @@
 // Runs the real main's updates on a simulated machine, with changes to the example's list.
 import json
 import server/scenarios {
-  CommandResult, HostProcess, becomes_true, power_loss, read_file_bytes, run_command, start_command,
-  wait, write_file,
+  CommandResult, HostProcess, becomes_true, main_host, power_loss, read_file_bytes, run_command,
+  start_command, wait, write_file,
 }
 import ./catalog { Capacity, Listed, Name }
 import ./fixtures { example_items, listed }
@@ -75,9 +75,13 @@ fn expect_failure(command: Str, lines: [Text]) {
   expect read_file_bytes("car/state") == before
 }
 
+fn expect_failure_dry_or_not(command: Str, lines: [Text]) {
+  for flag in [" --dry-run", ""] { expect_failure(command + flag, lines) }
+}
+
 fn NewList.expect_refusal(self, reasons: [Text]) {
   @write()
-  expect_failure(
+  expect_failure_dry_or_not(
     "update car new.json",
     reasons + ["the update is refused, and --allow-loss would help"],
   )
@@ -85,7 +89,7 @@ fn NewList.expect_refusal(self, reasons: [Text]) {
 
 fn NewList.expect_refusal_for_odometer(self, outcome: Str) {
   @write()
-  expect_failure("update car new.json --allow-loss", [
+  expect_failure_dry_or_not("update car new.json --allow-loss", [
     "odometer is a counter with a value, and would be {outcome}",
     "the update is refused, and --allow-loss wouldn't help",
   ])
@@ -101,6 +105,7 @@ fn NewList.expect_update(self, cleared: [Name] = []) {
 
   @write()
   flag = if cleared.is_empty() { "" } else { " --allow-loss" }
+  expect run_command("update car new.json{flag} --dry-run") == printed(lines)
   expect run_command("update car new.json{flag}") == printed(lines + ["updated"])
   expect report() == expected
 }
@@ -139,6 +144,18 @@ test "an update keeps, renames, adds and drops items, and may be repeated" {
     expect run_command("update car new.json")
       == printed(first_six_kept + ["kept station", "kept climate", "updated"])
     expect report() == driven
+  })
+}
+
+fn leave_free(bytes: Int) { main_host().edit_disk(disk => disk.free_bytes = bytes) }
+
+test "a dry run says the same, changes nothing and needs no free space" {
+  with_saved_car(() => {
+    with_station().write()
+    leave_free(0)
+    before = main_host().edit_disk(disk => (copy disk.files, disk.changes_tried))
+    expect run_command("update car new.json --dry-run") == printed(station_lines)
+    expect main_host().edit_disk(disk => (copy disk.files, disk.changes_tried)) == before
   })
 }
 
