@@ -1,8 +1,9 @@
 // Runs the real main's updates on a simulated machine, with changes to the example's list.
 import json
 import server/scenarios {
-  CommandResult, HostProcess, becomes_true, main_host, power_loss, read_file_bytes, run_command,
-  start_command, wait, write_file,
+  CommandResult, HostProcess, becomes_true, check_all_or_nothing, check_concurrent, kill,
+  set_disk_fault, main_host, power_loss, read_file_bytes, run_command, start_command, wait,
+  write_file,
 }
 import ./catalog { Capacity, Listed, Name }
 import ./fixtures { example_items, listed }
@@ -284,5 +285,111 @@ test "the new order, size, importance and flags apply to the next run" {
     after = report()
     expect after.all(line => line.starts_with("current ")) and after[2..] == before[1..7]
     expect after[0].ends_with(" {letters}") and after[1].ends_with(" 48300")
+  })
+}
+
+fn damage(value: Str) {
+  var state = read_file_bytes("car/state") else panic("init made it")
+  state[state.find_bytes(value) else panic("it was saved")] ^= 1
+  write_file("car/state", state)
+}
+
+test "a damaged radio is noted as a report notes it, and is no loss" {
+  with_saved_car(() => {
+    var expected = station_report(report())
+    expected[6] = "older station unset"
+
+    // The radio was saved last, so until the next start, damage to it looks like a torn write.
+    has_restarted = each(true, false)
+    if has_restarted { expect run_command("run car").exit_code == 0 }
+    damage("Jazz")
+    note: Text = if has_restarted {
+      "note damaged radio"
+    } else {
+      "note an unfinished or damaged write was passed over"
+    }
+
+    expect report()[0] == note
+    with_station().write()
+    expect run_command("update car new.json") == printed([note] + station_lines + ["updated"])
+    expect report() == expected
+  })
+}
+
+test "an update fails wherever a report would" {
+  with_saved_car(() => {
+    with_station().write()
+    expect_failure_dry_or_not("update van new.json", [`"van/": no such file or folder`])
+    write_file("van/other", "")
+    expect_failure_dry_or_not("update van new.json", [`"van/state": no such file or folder`])
+
+    saver = saver_with("\{}")
+    busy = run_command("report car").stderr.trim_prefix("dashsave: ").trim()
+    expect busy.contains("busy")
+    expect_failure_dry_or_not("update car new.json", [busy])
+    saver.close_input()
+    expect saver.wait_for_exit(5s) == 0
+
+    damage("123")
+    expect_failure_dry_or_not("update car new.json --allow-loss", ["the saved state is damaged"])
+  })
+}
+
+// The list, two indexes and two places for each of eight small items.
+const station_file_bytes = (3 + 2 * 8) * 4096
+
+test "an update needs as much free space as the new file takes" {
+  with_saved_car(() => {
+    with_station().write()
+    leave_free(each(0, station_file_bytes - 1))
+    expect_failure("update car new.json", [`"car/state": the disk is full`])
+    leave_free(station_file_bytes)
+    expect run_command("update car new.json").exit_code == 0
+  })
+}
+
+test "wherever an update is killed, loses power or meets a failing disk, it's all or nothing" {
+  with_saved_car(() => {
+    with_station().write()
+    check_all_or_nothing("update car new.json", reads: ["report car"])
+  })
+}
+
+test "the copy that an unfinished update leaves doesn't take the space for the next" {
+  with_saved_car(() => {
+    before = report()
+    with_station().write()
+    leave_free(station_file_bytes)
+    set_disk_fault(:slow(1s))
+    unfinished = start_command("update car new.json")
+    wait(500ms)
+    kill()
+    expect unfinished.stdout() == "" and report() == before
+    expect main_host().edit_disk(disk => disk.free_bytes) == 0
+    expect run_command("update car new.json") == printed(station_lines + ["updated"])
+  })
+}
+
+test "an update takes turns with a report or another update" {
+  with_saved_car(() => {
+    with_station().write()
+    write_file("other.json", json.encode(example().without("radio").items))
+    other = each("report car", "update car other.json --allow-loss")
+    check_concurrent("update car new.json", other, reads: ["report car"], busy: ["busy"])
+  })
+}
+
+test "a saver that starts during an update waits for it, and its odometer is kept" {
+  with_saved_car(() => {
+    expected = station_report(report())
+    with_station().write()
+    set_disk_fault(:slow(200ms))
+    updating = start_command("update car new.json")
+    wait(each(100ms, 300ms))
+    expect updating.stdout() == ""
+    expect run_command("run car", input: `{"odometer": 48300}`).exit_code == 0
+    expect updating.wait_for_exit(5s) == 0
+    power_loss()
+    expect report()[0].ends_with(" 48300") and report()[1..] == expected[1..]
   })
 }
