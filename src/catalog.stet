@@ -65,6 +65,8 @@ pub fn parse_list(source: [u8]) -> List<Listed> {
     every item in items_of(result) { item.counter or item.name != "odometer" }
   }
 
+  claim if succeeds { has_sound_former_names(result) }
+
   list = json.decode_strict<List<Listed>>(source)
   items = items_of(list)
   var names = Set<Text>()
@@ -84,10 +86,30 @@ pub fn parse_list(source: [u8]) -> List<Listed> {
   list
 }
 
-// No stored item may be taken over twice.
+// No stored item can be taken over twice.
+spec fn has_sound_former_names(list: [Listed]) -> Bool {
+  every at, listed in list {
+    if listed.was is some(was) {
+      every other_at, other in list {
+        other.item().name != was and (other_at == at or other.was != was)
+      }
+    }
+  }
+}
+
 fn check_former_names(list: [Listed], names: Set<Text>) {
+  claim succeeds == every at, listed in list {
+    if listed.was is some(was) {
+      not names.has(was) and every earlier in 0..at { list[earlier].was != was }
+    }
+  }
+
   var former_names = Set<Text>()
-  for listed in list {
+  for at, listed in list {
+    invariant every name: Text {
+      former_names.has(name) == any done in 0..at { list[done].was == name }
+    }
+
     was = listed.was else continue
     if names.has(was) { fail Problem.former_name_in_use(was) }
     if former_names.has(was) { fail Problem.repeated_former_name(was) }

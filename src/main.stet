@@ -67,6 +67,13 @@ fn perform(command: Command) -> u8 {
 }
 
 fn update_items(folder: Path, list: [catalog.Listed], options: UpdateOptions) {
+  claim before store.replace_items(_, _, allows_loss) {
+    not options.dry_run and allows_loss == options.allow_loss
+  }
+
+  claim before Console.print(_) { options.dry_run or store.replace_items returned _ }
+  claim never uses files except [files.read, io.lock, store.replace_items]
+
   decided = if options.dry_run {
     update.decide(store.inspect(folder), list, options.allow_loss)
   } else {

@@ -30,6 +30,23 @@ pub fn inspect(folder: Path) -> Restored {
 // leaves one or the other. That's done even if nothing differs, since what was read may not be
 // synced.
 pub fn replace_items(folder: Path, list: [Listed], allows_loss: Bool) -> Update {
+  // All that's written is a whole file of what was decided for the state that was read.
+  claim before io.save(_, saved, _) {
+    last image.restore returned found
+      and last update.decide(given, given_list, allowed) returned next
+      and given == found
+      and given_list == list
+      and allowed == allows_loss
+      and last Image.new(contents) returned fresh
+      and contents == next.contents
+      and fresh.index.entries == contents.entries
+      and image.holds(saved, fresh.layout, fresh.index, contents.values)
+  }
+
+  claim io.save.calls.size <= 1
+  claim succeeds == io.save(durable: true) returned _
+  claim never uses files except [files.read, io.lock, io.save]
+
   _lock = io.lock("{folder}/", lock_wait)
   path = state_path(folder)
   restored = image.restore(io.read(path))

@@ -1,5 +1,5 @@
 // Whether a change to the list of items may go ahead, and what it says.
-import ./catalog { Listed }
+import ./catalog { Item, Listed }
 import ./image { Contents, Restored }
 import ./matching { Cause, Match }
 import ./report
@@ -13,6 +13,55 @@ pub data Obstacle { name: Text, is_counter: Bool, loss: Loss }
 pub data Refused { obstacles: List<Obstacle> }
 
 pub fn decide(restored: Restored, list: [Listed], allows_loss: Bool) -> Update {
+  spec was = restored.contents
+  spec matched = matching.match_items(was, list)
+  claim fails == any at, item in was.items {
+    was.values[at] != "" and stands_in_way(item, matching.successor(matched, at), allows_loss)
+  }
+
+  claim if succeeds { result.contents.items == catalog.items_of(list) }
+  claim if succeeds {
+    every at, each in matched {
+      matching.is_carried(each, was, result.contents.entries[at], result.contents.values[at])
+    }
+  }
+
+  claim if succeeds {
+    every at, value in result.contents.values { matching.suits(value, result.contents.items[at]) }
+  }
+
+  spec is_described = every at, value in was.values { image.describes(was.entries[at], value) }
+  claim if succeeds and is_described { image.is_consistent(result.contents) }
+
+  // The harms that no list may do.
+  claim if succeeds { keeps_counters(was, result.contents) }
+  claim if succeeds and not allows_loss { keeps_values(was, result.contents, list) }
+  claim if succeeds {
+    every at, each in matched {
+      if each.source is some(source) and was.entries[source].is_older {
+        result.contents.entries[at].is_older
+      }
+    }
+  }
+
+  // An item that keeps a value keeps its relatives too, each from its old group or both current.
+  spec groups = catalog.groups(catalog.items_of(list))
+  spec old_groups = catalog.groups(was.items)
+  claim if succeeds {
+    every at, each in matched {
+      every other_at, other in matched {
+        if groups[at] == groups[other_at]
+            and result.contents.values[at] != ""
+            and each.source is some(source)
+            and other.source is some(other_source) {
+          is_kept(was, other_source, result.contents, other_at)
+            and (old_groups[source] == old_groups[other_source]
+              or not (was.entries[source].is_older or was.entries[other_source].is_older))
+        }
+      }
+    }
+  }
+
   stored = restored.contents
   matches = matching.match_items(stored, list)
   var obstacles = List<Obstacle>()
@@ -27,6 +76,37 @@ pub fn decide(restored: Restored, list: [Listed], allows_loss: Bool) -> Update {
     contents: matching.carry_over(stored, matches),
     lines: report.notes(restored) + item_lines(stored, matches),
   }
+}
+
+spec fn stands_in_way(item: Item, successor: read Match?, allows_loss: Bool) -> Bool {
+  if successor is some(next) and next.causes == [] {
+    item.counter and not (next.item.counter and next.item.name == item.name)
+  } else {
+    item.counter or not allows_loss
+  }
+}
+
+// Each counter that has a value is still such a counter, so this holds of any series of updates.
+spec fn keeps_counters(was: Contents, now: Contents) -> Bool {
+  every source, item in was.items {
+    if item.counter and was.values[source] != "" {
+      any at, next in now.items {
+        next.name == item.name and next.counter and is_kept(was, source, now, at)
+      }
+    }
+  }
+}
+
+spec fn keeps_values(was: Contents, now: Contents, list: [Listed]) -> Bool {
+  every source, item in was.items {
+    was.values[source] == "" or any at, next in list {
+      (next.item().name == item.name or next.was == item.name) and is_kept(was, source, now, at)
+    }
+  }
+}
+
+spec fn is_kept(was: Contents, source: Int, now: Contents, at: Int) -> Bool {
+  now.values.get(at) == was.values.get(source) and now.entries.get(at) == was.entries.get(source)
 }
 
 // A counter that lost its name or its flag could be lowered or added afresh later.
