@@ -104,3 +104,6 @@ report, even if its odometer is lower.
   that has a value is never dropped, cleared, renamed or made an ordinary item.
 - An update prints nothing on standard output until the new state is on the disk, so one that fails
   prints nothing there. It writes a whole new file even if everything is kept.
+- If the disk fails only the last sync of an update, after the rename, that exits with 1 and may
+  leave either whole state. An update that's cut short may leave a hidden copy in the folder, which
+  the next start or update removes.

@@ -14,7 +14,7 @@ Or by hand:
     tmp/main report tmp/car
 
 ## Items
-`init` reads a JSON list, such as example/items.json. Each item has:
+`init` and `update` read a JSON list, such as example/items.json. Each item has:
 
 | Field | Meaning |
 |-|-|
@@ -24,6 +24,7 @@ Or by hand:
 | `essential` | If true, it's attempted first, however little time there is |
 | `counter` | If true, it's a whole number that can't go down. An item named `odometer` must be one |
 | `related` | Any items that have to come back from the same moment. This goes both ways, and through chains |
+| `was` | Any former name, for `update`. No other item may have the same `was`, and no item may have that name. `init` only checks it |
 
 The saver is meant for up to 500 items of up to 20 MB each. It doesn't enforce that.
 
@@ -61,6 +62,47 @@ new values, which all change at one moment. While the power is steady, it saves 
 It exits with 1 after an error or if a change couldn't be saved, and with 2 for a wrong command line.
 If all is saved but its reader has stalled partway through the output, it exits with 101.
 
+## Changing the items
+`update FOLDER ITEMS` gives a state a whole new list, while no saver is running. For the car above:
+
+    $ tmp/main update tmp/car example/new_items.json
+    kept odometer
+    kept trip
+    kept trip_fuel
+    kept fault_codes
+    kept seat
+    kept mirrors
+    renamed radio station
+    added climate
+    dropped route
+    updated
+
+| It prints | Meaning |
+|-|-|
+| `note …` | As in a report, with the old names. It's gone after the update |
+| `kept NAME`, `renamed OLD NAME` | The item takes over the stored one of its name, or failing that of its `was`. It keeps the value, the time, and whether it's current or older |
+| `added NAME` | Nothing matches it, so it's current and unset |
+| `cleared NAME` | It's now older and unset, like all of its new group but the added items. The group had a value, and either one of its values doesn't suit its new item, or it joins items from different old groups and one of them is older |
+| `dropped NAME` | Nothing takes over this stored item |
+| `updated` | The new state is on the disk |
+
+An update that would clear a group, or drop an item that has a value, is refused without
+`--allow-loss`. Even with it, a counter that has a value can't be dropped, cleared, renamed or made
+an ordinary item. A refusal goes to standard error:
+
+    dashsave: radio has a value, and would be dropped
+    dashsave: the update is refused, and --allow-loss would help
+
+After a refusal, an invalid list, a full disk or anything that would fail a report, it exits with 1
+and leaves the state as it was. A power cut leaves the whole old state or the whole new one, and an
+update can safely be repeated. `--dry-run` decides and prints the same, without `updated`, and
+changes nothing.
+
+**An update needs as much free space as the new state file takes,** worked out as under Items. That's
+76 KB for example/new_items.json. The next start needs that much too, so if the file grows, have
+twice the new size less the old size free. `--dry-run` needs none. An update needs memory of about
+twice the larger file's size.
+
 ## How it works
 - **One file of fixed size has two places for each item** (src/image.stet). A save writes the changed
   items of one related group to their spare places, with a checksummed index, and calls fdatasync.
@@ -72,6 +114,8 @@ If all is saved but its reader has stalled partway through the output, it exits 
   change that comes during a warning goes ahead of every optional save that hasn't begun.
 - **A large save is synced in pieces of 256 KB.** During a warning, the saver takes in lines between
   them, and may drop the save for another group's essential change. NOTES.md says when.
+- **An update writes a whole new file, and renames it over the old one,** as a start does. It first
+  matches the items (src/matching.stet), and checks what would be lost (src/update.stet).
 
 ## What's proved, and what's tested
 ### The state file
@@ -150,6 +194,23 @@ count as a new warning, when input is taken in, when rounds begin, following the
 each kind, counting each save toward a turn, asking between pieces whether to give way, and whether
 time is short enough for an essential save to do so.
 
+### Updates
+Proved, for any state that has been read:
+- No accepted list has a `was` twice, or one that's also an item's name.
+- Items are matched, and groups are cleared, just as described above. Each item then has its stored
+  value, time and mark, or is unset: older if it's cleared, and current if it's added.
+- A valid list is refused just in the cases above.
+- Each counter that has a value stays a counter, with the same name and value, so no series of
+  updates lowers or unsets the odometer. Without `--allow-loss`, every value is kept.
+- No older item becomes current, and each value suits its new item.
+- If an item keeps a value, each of its new relatives that isn't added is kept too. The two were in
+  one group before, or are both current.
+- An update saves at most one file, which holds the values, times and marks that were decided. A
+  refusal or a dry run saves nothing. Only a dry run prints on standard output with no finished save.
+
+The lines that it prints, the lock, and the list of items in the new file are only tested. So is the
+save's being all or nothing, which needs a file system whose renames survive a cut whole, unlike FAT.
+
 ### The whole program
 That the rules in NOTES.md hold from one start to the next is only tested. The real main runs on a
 simulated machine, with kills, power cuts and failing syncs.
@@ -159,8 +220,10 @@ simulated machine, with kills, power cuts and failing syncs.
   and garbled writes. Its model also checks the contents and the order of every save, that "older"
   is true, and that power which returns leaves nothing unsaved.
 - src/damage.tests damages values after drawn saves and tears, and compares the whole report.
-- The scripts in test/ try the built program with real signals, pipes and locks, a long line and a
-  stalled reader. No real power was cut.
+- src/update_command.tests kills an update, cuts its power or fails its disk at each file operation,
+  and runs other commands beside it. src/update_series.tests compares drawn updates with a model.
+- The scripts in test/ try the built program with real signals, pipes and locks, a long line, a
+  stalled reader and killed updates. No real power was cut.
 
 The checksums are checked at every start. Before each save, the saver checks that the file still has
 its last index, and that the next one fits its place.
