@@ -1,14 +1,12 @@
 # Notes
 
 ## Open questions about the spec
-- **Which note does an update print if the damaged value was the very last one saved?** The ticket's
-  case 7 expects `note damaged radio`, but also has the state read as `report` reads it. Until
-  another save or start has followed the radio's, that damage looks just like a torn write. So both
-  commands then print `note an unfinished or damaged write was passed over`. The rest of the case
-  holds either way.
-- **Should an update be refused if it leaves too little space for the next start?** It's taken not
-  to be, since the ticket gives no such limit. That can happen only if the file grows, and README.md
-  says how much to have free.
+- **May the odometer be forgotten?** The ticket makes no exception for it, but an unset odometer
+  counts from 0 again, which breaks rule 1. So `forget` refuses it once it has a value. That goes for
+  every counter, as in an update, since a counter can't go down and an odometer may have any name.
+- **May an item be forgotten without its relatives?** It's taken that it may, and that they stay as
+  they were, just as when one update drops it and another adds it again. So the trip can be wiped
+  though it's related to the odometer. For rules 2 and 5, forgetting counts as a new value.
 
 ## Rules that must always hold
 1. My odometer never comes back lower than the last value that was confirmed as saved.
@@ -29,6 +27,10 @@
 11. No update, or series of updates, lowers or unsets my odometer. Without `--allow-loss`, none
     loses any value.
 12. An update never makes an older item current, and rule 2 holds of its new relations.
+13. Once `forgot NAME` is printed, no file in the folder has a copy of that item's last value or any
+    earlier one, and no power cut brings one back.
+14. Wherever the power is cut during a `forget`, the next start has the whole state from before it
+    or the whole state from after it.
 
 Beyond rules 2 and 9, a disk that spoils synced data is outside these promises. Damage to the latest
 save alone looks like a torn write, so the save before it is restored, with a `note` line in the
@@ -85,11 +87,12 @@ report, even if its odometer is lower.
   comes back as `older NAME unset`. Everything else comes back as it would have without that damage,
   also after a torn save. The same goes for a bad value if one index can't be read, or if each save
   has its own bad value in one group.
-- If such a group has a counter, or the list of items or both indexes are damaged, `run`, `report`
-  and `update` exit with 1, and leave the file alone.
+- If such a group has a counter, or the list of items or both indexes are damaged, `run`, `report`,
+  `update` and `forget` exit with 1, and leave the file alone.
 - If the state file is moved, cut short or replaced while a saver runs, its later saves fail and
   leave the new file alone. A replacement in the middle of a save may go unnoticed.
-- While a saver or an update runs, a saver, a report or an update on its folder gives up after 2 s.
+- While a saver, an update or a `forget` runs, any of those or a report on its folder gives up after
+  2 s.
 - Standard output never holds up a save. Past 100,000 unread lines, more are dropped and then counted
   in a `dropped N lines`. At the exit, the reader gets 5 s to catch up, and the saver is gone
   within 12 s. But an error message waits for room on standard error.
@@ -104,6 +107,13 @@ report, even if its odometer is lower.
   that has a value is never dropped, cleared, renamed or made an ordinary item.
 - An update prints nothing on standard output until the new state is on the disk, so one that fails
   prints nothing there. It writes a whole new file even if everything is kept.
-- If the disk fails only the last sync of an update, after the rename, that exits with 1 and may
-  leave either whole state. An update that's cut short may leave a hidden copy in the folder, which
-  the next start or update removes.
+- An update or a `forget` prints the notes that a report would, so damage to the latest save alone
+  is noted as an unfinished write.
+- An update isn't refused for leaving too little space for the next start.
+- If the disk fails only the last sync of an update or a `forget`, after the rename, that exits with
+  1 and may leave either whole state. One that's cut short may leave a hidden copy in the folder,
+  which the next start, update or `forget` removes.
+- A `forget` that names an unknown item, or a counter that has a value, forgets nothing, and gives
+  the first such name. A counter that's unset is forgotten like any other item.
+- A `forget` writes a whole new file even if its items are already unset, so that too fails on a
+  full disk.
