@@ -1,11 +1,11 @@
 // Runs the real main's updates on a simulated machine, with changes to the example's list.
 import json
 import server/scenarios {
-  CommandResult, HostProcess, becomes_true, check_all_or_nothing, check_concurrent, kill,
-  set_disk_fault, main_host, power_loss, read_file_bytes, run_command, start_command, wait,
-  write_file,
+  CommandResult, check_all_or_nothing, check_concurrent, kill, set_disk_fault, main_host,
+  power_loss, run_command, start_command, wait, write_file,
 }
 import ./catalog { Capacity, Listed, Name }
+import ./commands { damage, expect_failure, leave_free, printed, report, saver_with }
 import ./fixtures { example_items, listed }
 import ./main
 
@@ -59,22 +59,6 @@ fn NewList.without(self, name: Str) -> NewList {
 fn NewList.adding(self, item: Listed) -> NewList { NewList { items: @items + [item] } }
 
 fn NewList.write(self) { write_file("new.json", json.encode(@items)) }
-
-fn report() -> List<Text> {
-  result = run_command("report car")
-  expect result.exit_code == 0
-  result.stdout.lines().map(line => Text(line))
-}
-
-fn printed(lines: [Text]) -> CommandResult { CommandResult { stdout: lines.join("\n") + "\n" } }
-
-// Expects the command to change nothing, and to fail with these lines.
-fn expect_failure(command: Str, lines: [Text]) {
-  before = read_file_bytes("car/state")
-  stderr = lines.map(line => "dashsave: {line}\n").join("")
-  expect run_command(command) == CommandResult { exit_code: 1, stderr }
-  expect read_file_bytes("car/state") == before
-}
 
 fn expect_failure_dry_or_not(command: Str, lines: [Text]) {
   for flag in [" --dry-run", ""] { expect_failure(command + flag, lines) }
@@ -147,8 +131,6 @@ test "an update keeps, renames, adds and drops items, and may be repeated" {
     expect report() == driven
   })
 }
-
-fn leave_free(bytes: Int) { main_host().edit_disk(disk => disk.free_bytes = bytes) }
 
 test "a dry run says the same, changes nothing and needs no free space" {
   with_saved_car(() => {
@@ -237,13 +219,6 @@ test "current items may be joined" {
   with_saved_car(() => example().relating("radio", [each("seat", "trip")]).expect_update())
 }
 
-fn saver_with(line: Str) -> HostProcess {
-  saver = start_command("run car")
-  saver.type_text("{line}\n")
-  expect becomes_true(5s, () => saver.stdout().contains("acknowledged 1\n"))
-  saver
-}
-
 test "an older radio stays older, and can't join another group without clearing it" {
   with_saved_car(() => {
     radio = report()[7]
@@ -286,12 +261,6 @@ test "the new order, size, importance and flags apply to the next run" {
     expect after.all(line => line.starts_with("current ")) and after[2..] == before[1..7]
     expect after[0].ends_with(" {letters}") and after[1].ends_with(" 48300")
   })
-}
-
-fn damage(value: Str) {
-  var state = read_file_bytes("car/state") else panic("init made it")
-  state[state.find_bytes(value) else panic("it was saved")] ^= 1
-  write_file("car/state", state)
 }
 
 test "a damaged radio is noted as a report notes it, and is no loss" {
