@@ -15,6 +15,7 @@ type Command =
   | report(folder: cli.File)  // say which saved items are current, and which are older
   // change the items, and keep the values
   | update(folder: cli.File, items: cli.File, UpdateOptions)
+  | forget(folder: cli.File, names: Names)  // unset items, and leave no copy of their values
 
 data Settings {
   window: Positive = 200ms,  // how long the power lasts after a warning
@@ -27,6 +28,7 @@ data UpdateOptions {
 }
 
 type Positive = Duration where it > 0s, "must be more than 0"
+type Names = List<Text> where it.size > 0
 
 Command is cli.Cli
 Settings is cli.Cli { window as "--window TIME", interval as "--interval TIME" }
@@ -38,6 +40,7 @@ claim never uses files except [
   io.lock,
   store.create,
   store.replace_items,
+  store.forget_items,
   store.open,
   store.Store.commit,
 ]
@@ -60,6 +63,9 @@ fn perform(command: Command) -> u8 {
         for line in refused.lines() { io.print_error("dashsave: {line}") }
         return 1
       }
+    }
+    :forget(folder, names) => for line in store.forget_items(folder.path(), names).lines {
+      Console.print(line)
     }
   }
 

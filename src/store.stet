@@ -3,6 +3,7 @@ import io
 import system
 import ./catalog { Item, Listed }
 import ./dashboard { Change }
+import ./forget { Wipe }
 import ./image { Contents, Image, Index, Layout, Restored }
 import ./timings { Timings, piece_bytes }
 import ./update { Update }
@@ -51,6 +52,17 @@ pub fn replace_items(folder: Path, list: [Listed], allows_loss: Bool) -> Update 
   path = state_path(folder)
   restored = image.restore(io.read(path))
   decided = update.decide(restored, list, allows_loss)
+  io.save(path, Image.new(decided.contents).file)
+  decided
+}
+
+// Unsets the named items. Their earlier values are in the file's spare places, so a whole new file
+// is renamed over it, even if the items are already unset.
+pub fn forget_items(folder: Path, names: [Text]) -> Wipe {
+  _lock = io.lock("{folder}/", lock_wait)
+  path = state_path(folder)
+  restored = image.restore(io.read(path))
+  decided = forget.decide(restored, names)
   io.save(path, Image.new(decided.contents).file)
   decided
 }

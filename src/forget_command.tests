@@ -1,0 +1,137 @@
+// Runs the real main's `forget` on a simulated machine.
+import server/scenarios { CommandResult, main_host, power_loss, run_command, wait, write_file }
+import ./commands { damage, expect_failure, leave_free, printed, report, saver_with }
+import ./fixtures { example_items }
+import ./main
+
+with scenarios
+
+const first_trip = `{"odometer": 48200, "trip": 123, "fault_codes": ["P0420"], `
+const comforts = `"seat": "low", "route": "12 Home Street", "radio": "Jazz FM"}`
+
+fn with_saved_car(scene: fn()) {
+  run_as_written()  // With a damaged line, there would be no values to forget.
+  scenarios.run(main.main, autostart: false, files: [("items.json", example_items)], () => {
+    expect run_command("init car items.json") == CommandResult {}
+    expect run_command("run car", input: first_trip + comforts).exit_code == 0
+    expect run_command("run car", input: `{"route": "9 Office Park"}`).exit_code == 0
+    scene()
+  })
+}
+
+// The values that the route and the radio have had.
+const secrets: List<Text> = ["Home Street", "Office Park", "Jazz FM"]
+
+fn readable_secrets() -> List<Text> {
+  files = main_host().edit_disk(disk => disk.files.values())
+  secrets.filter(secret => files.any(file => file.contains(secret)))
+}
+
+const forget_both = "forget car radio route radio"
+const forgot_both: List<Text> = ["forgot route", "forgot radio"]
+
+fn without_both(before: [Text]) -> List<Text> {
+  before[..6] + ["current route unset", "current radio unset"]
+}
+
+test "forgotten items are unset, with no copy of their values, and it may be repeated" {
+  with_saved_car(() => {
+    expected = without_both(report())
+    expect readable_secrets() == secrets
+    for _ in 0..2 {
+      expect run_command(forget_both) == printed(forgot_both)
+      power_loss()
+      expect report() == expected and readable_secrets() == []
+    }
+  })
+}
+
+test "a forgotten item is saved afresh when it's given its old value" {
+  with_saved_car(() => {
+    before = report()[3]
+    expect run_command("forget car fault_codes") == printed(["forgot fault_codes"])
+    wait(1s)
+    output = run_command("run car", input: `{"fault_codes": ["P0420"]}`).stdout
+    expect output.contains("\ncurrent fault_codes unset\n")
+    expect output.contains("\nsaved fault_codes (")
+
+    after = report()[3]
+    expect after.starts_with("current fault_codes ") and after.ends_with(` ["P0420"]`)
+    expect after != before
+  })
+}
+
+test "an older item is current once it's forgotten, and another stays older" {
+  with_saved_car(() => {
+    before = report()
+    _ = saver_with(`{"radio": "News", "route": "Airport"}`)
+    power_loss()
+    expect report()[7] == before[7].replace("current", "older")
+    expect run_command("forget car radio") == printed(["forgot radio"])
+    expect report() == before[..6] + [before[6].replace("current", "older"), "current radio unset"]
+  })
+}
+
+test "nothing is forgotten with an unknown name, or with no names" {
+  with_saved_car(() => {
+    expect_failure("forget car route phone", ["there's no item named phone"])
+    result = run_command("forget car")
+    expect result.exit_code == 2 and result.stdout == ""
+  })
+}
+
+test "the odometer can't be wound back by forgetting it, or the trip that's related to it" {
+  with_saved_car(() => {
+    var expected = report()
+    expect_failure("forget car route odometer", [
+      `"odometer" is a counter with a value, and can't be forgotten`,
+    ])
+
+    expected[1] = "current trip unset"
+    expect run_command("forget car trip") == printed(["forgot trip"])
+    expect report() == expected
+    expect run_command("run car", input: `{"odometer": 48199}`).stdout
+      .contains("\nrefused 1 \"odometer\" can't go down\n")
+  })
+}
+
+test "forgetting fails wherever a report would" {
+  with_saved_car(() => {
+    expect_failure("forget van route", [`"van/": no such file or folder`])
+    write_file("van/other", "")
+    expect_failure("forget van route", [`"van/state": no such file or folder`])
+
+    saver = saver_with("\{}")
+    busy = run_command("report car").stderr.trim_prefix("dashsave: ").trim()
+    expect busy.contains("busy")
+    expect_failure("forget car route", [busy])
+    saver.close_input()
+    expect saver.wait_for_exit(5s) == 0
+
+    damage("48200")
+    expect_failure("forget car route", ["the saved state is damaged"])
+  })
+}
+
+test "a damaged radio is noted once, and stays older unless it's forgotten too" {
+  with_saved_car(() => {
+    before = report()
+    damage("Jazz")
+    expect run_command("forget car route") == printed(["note damaged radio", "forgot route"])
+    expect report() == before[..6] + ["current route unset", "older radio unset"]
+    expect run_command("forget car radio") == printed(["forgot radio"])
+    expect report() == without_both(before)
+  })
+}
+
+// The list, two indexes, and two places for the route and for each of seven small items.
+const file_bytes = (3 + 2 * 489 + 2 * 7) * 4096
+
+test "forgetting needs as much free space as the file takes" {
+  with_saved_car(() => {
+    leave_free(each(0, file_bytes - 1))
+    expect_failure(forget_both, [`"car/state": the disk is full`])
+    leave_free(file_bytes)
+    expect run_command(forget_both) == printed(forgot_both)
+  })
+}
