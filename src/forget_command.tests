@@ -1,5 +1,8 @@
 // Runs the real main's `forget` on a simulated machine.
-import server/scenarios { CommandResult, main_host, power_loss, run_command, wait, write_file }
+import server/scenarios {
+  CommandResult, kill, main_host, power_loss, read_file_bytes, run_command, set_disk_fault,
+  start_command, wait, write_file,
+}
 import ./commands { damage, expect_failure, leave_free, printed, report, saver_with }
 import ./fixtures { example_items }
 import ./main
@@ -133,5 +136,48 @@ test "forgetting needs as much free space as the file takes" {
     expect_failure(forget_both, [`"car/state": the disk is full`])
     leave_free(file_bytes)
     expect run_command(forget_both) == printed(forgot_both)
+  })
+}
+
+fn files_in_car() -> List<Text> {
+  main_host().edit_disk(disk => disk.files.keys()).filter(path => path.starts_with("car/")).sorted()
+}
+
+// Kills an update midway, and returns the path of the copy that it leaves.
+fn leave_unfinished_copy() -> Text {
+  set_disk_fault(:slow(1s))
+  _update = start_command("update car items.json")
+  wait(500ms)
+  kill()
+  set_disk_fault(:ok)
+  [unfinished, "car/state"] = files_in_car() else panic("the update was syncing its copy")
+  unfinished
+}
+
+fn copy_state_to(path: Str) {
+  write_file(path, read_file_bytes("car/state") else panic("init made it"))
+}
+
+test "the copies that unfinished saves left are removed, which frees their space" {
+  with_saved_car(() => {
+    unfinished = leave_unfinished_copy()
+
+    // A save takes this name while another, such as a mistaken init, has the usual one.
+    if each(false, true) { copy_state_to(unfinished.replace(".saving~", "-2.saving~")) }
+    before = files_in_car()
+    expect run_command("forget car phone").exit_code == 1 and files_in_car() == before
+
+    leave_free(0)
+    expect run_command("forget car route") == printed(["forgot route"])
+    power_loss()
+    expect files_in_car() == ["car/state"] and readable_secrets() == ["Jazz FM"]
+  })
+}
+
+test "nothing is forgotten if an unfinished copy can't be removed" {
+  with_saved_car(() => {
+    unfinished = leave_unfinished_copy()
+    main_host().edit_disk(disk => disk.denied = [unfinished])
+    expect_failure("forget car route", ["\"{unfinished}\": access is denied"])
   })
 }

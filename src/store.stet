@@ -1,4 +1,5 @@
 // The folder that holds the state file.
+import file_trees
 import io
 import system
 import ./catalog { Item, Listed }
@@ -63,8 +64,21 @@ pub fn forget_items(folder: Path, names: [Text]) -> Wipe {
   path = state_path(folder)
   restored = image.restore(io.read(path))
   decided = forget.decide(restored, names)
+  remove_unfinished_copies(folder)
   io.save(path, Image.new(decided.contents).file)
   decided
+}
+
+// A save that's cut short leaves a hidden copy. The next save removes only the usual one, and says
+// nothing if it can't.
+fn remove_unfinished_copies(folder: Path) {
+  for name in io.list_names(folder) {
+    if is_unfinished_copy(name) { io.remove("{folder}/{name}") }
+  }
+}
+
+fn is_unfinished_copy(name: Str) -> Bool {
+  name.starts_with(".state.") and file_trees.is_unfinished(name)
 }
 
 // The state file, open for saving. `index` is the last one that's known to be on the disk.
