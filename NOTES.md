@@ -7,6 +7,10 @@
 - **May an item be forgotten without its relatives?** It's taken that it may, and that they stay as
   they were, just as when one update drops it and another adds it again. So the trip can be wiped
   though it's related to the odometer. For rules 2 and 5, forgetting counts as a new value.
+- **Does rule 13 cover files that someone else put in the folder?** `forget` never removes or changes
+  those. It's refused while one is a backup of the state, or can't be read to find out. But it
+  doesn't look in subfolders, or search other files, such as a saved report or an archive, since it
+  doesn't know every earlier value.
 
 ## Rules that must always hold
 1. My odometer never comes back lower than the last value that was confirmed as saved.

@@ -181,3 +181,30 @@ test "nothing is forgotten if an unfinished copy can't be removed" {
     expect_failure("forget car route", ["\"{unfinished}\": access is denied"])
   })
 }
+
+test "nothing is forgotten while the folder has a backup, even one from before an update" {
+  with_saved_car(() => {
+    copy_state_to("car/backup")
+    if each(false, true) {
+      write_file("new.json", example_items.replace("2000000", "99"))
+      expect run_command("update car new.json").exit_code == 0
+    }
+
+    expect_failure("forget car route", [
+      `a backup would keep the values, so move it away first. The state files are "backup, state"`,
+    ])
+
+    expect files_in_car() == ["car/backup", "car/state"]
+  })
+}
+
+test "other files in the folder are left alone" {
+  with_saved_car(() => {
+    write_file("car/items.json", example_items)
+    write_file("car/.state.notes", "")
+    write_file("car/zeros", List.filled(99, u8(0)))
+    write_file("car/manuals/radio", "Press the button.")
+    before = files_in_car()
+    expect run_command(forget_both) == printed(forgot_both) and files_in_car() == before
+  })
+}

@@ -217,6 +217,12 @@ fn unframe(file: [u8], at: Size) -> [u8]? {
   if file.be64(at) == crc.crc64(0, checked) { checked[4..] } else { none }
 }
 
+// Whether a file begins as a state file does, given a way to read that many of its first bytes.
+pub fn has_header<E>(first_bytes: fn(Size) -> List<u8>? fails E) -> Bool {
+  length = first_bytes(frame_head_bytes)?.be32(8) else return false
+  first_bytes(frame_head_bytes + length) is some(start) and unframe(start, 0) is not none
+}
+
 pub fn Contents.unset(items: [Item]) -> Contents {
   Contents {
     items,

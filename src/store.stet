@@ -1,4 +1,5 @@
 // The folder that holds the state file.
+import file_details
 import file_trees
 import io
 import system
@@ -64,9 +65,31 @@ pub fn forget_items(folder: Path, names: [Text]) -> Wipe {
   path = state_path(folder)
   restored = image.restore(io.read(path))
   decided = forget.decide(restored, names)
+  check_no_backup(folder)
   remove_unfinished_copies(folder)
   io.save(path, Image.new(decided.contents).file)
   decided
+}
+
+pub data SeveralStates { names: List<Text> }
+
+SeveralStates is Shown {
+  fn text(self) -> LogLine {
+    "a backup would keep the values, so move it away first. The state files are {@names.join(", ")}"
+  }
+}
+
+// A backup in the folder would keep the forgotten values, but isn't this program's to remove.
+fn check_no_backup(folder: Path) {
+  names = io.list_names(folder)
+    .filter(name => not is_unfinished_copy(name) and is_state_file("{folder}/{name}"))
+  if names.size > 1 { fail SeveralStates { names } }
+}
+
+fn is_state_file(path: Path) -> Bool {
+  if file_details.metadata(path, follow: false)?.kind != :file { return false }
+  file = io.open(path)
+  image.has_header(size => file.read_exact(0, size))
 }
 
 // A save that's cut short leaves a hidden copy. The next save removes only the usual one, and says
