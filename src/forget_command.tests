@@ -1,7 +1,7 @@
 // Runs the real main's `forget` on a simulated machine.
 import server/scenarios {
-  CommandResult, kill, main_host, power_loss, read_file_bytes, run_command, set_disk_fault,
-  start_command, wait, write_file,
+  CommandResult, check_all_or_nothing, check_concurrent, kill, main_host, power_loss,
+  read_file_bytes, run_command, set_disk_fault, start_command, wait, write_file,
 }
 import ./commands { damage, expect_failure, leave_free, printed, report, saver_with }
 import ./fixtures { example_items }
@@ -206,5 +206,47 @@ test "other files in the folder are left alone" {
     write_file("car/manuals/radio", "Press the button.")
     before = files_in_car()
     expect run_command(forget_both) == printed(forgot_both) and files_in_car() == before
+  })
+}
+
+test "wherever forgetting is killed, loses power or meets a failing disk, it's all or nothing" {
+  with_saved_car(() => check_all_or_nothing(forget_both, reads: ["report car"]))
+}
+
+test "whatever fails, no cut brings a value back once `forgot` is printed" {
+  with_saved_car(() => {
+    before = report()
+    copy_state_to(leave_unfinished_copy().replace(".saving~", "-2.saving~"))
+    var output = ""
+    simulate(() => output = run_command(forget_both).stdout)
+    if output == "" {
+      expect [before, without_both(before)].has(report())
+      expect run_command(forget_both) == printed(forgot_both)
+    }
+
+    power_loss()
+    expect report() == without_both(before) and readable_secrets() == []
+  })
+}
+
+test "forgetting takes turns with a report, an update or another forget" {
+  with_saved_car(() => {
+    other = each("report car", "update car items.json", "forget car seat")
+    check_concurrent(forget_both, other, reads: ["report car"], busy: ["busy"])
+  })
+}
+
+test "a saver that starts during a forget waits for it, and its odometer is kept" {
+  with_saved_car(() => {
+    expected = without_both(report())
+    set_disk_fault(:slow(200ms))
+    forgetting = start_command(forget_both)
+    wait(each(100ms, 300ms))
+    expect forgetting.stdout() == ""
+    expect run_command("run car", input: `{"odometer": 48300}`).exit_code == 0
+    expect forgetting.wait_for_exit(5s) == 0
+    power_loss()
+    expect report()[0].ends_with(" 48300") and report()[1..] == expected[1..]
+    expect readable_secrets() == []
   })
 }
