@@ -64,9 +64,7 @@ fn perform(command: Command) -> u8 {
         return 1
       }
     }
-    :forget(folder, names) => for line in store.forget_items(folder.path(), names).lines {
-      Console.print(line)
-    }
+    :forget(folder, names) => forget_items(folder.path(), names)
   }
 
   0
@@ -88,6 +86,12 @@ fn update_items(folder: Path, list: [catalog.Listed], options: UpdateOptions) {
 
   for line in decided.lines { Console.print(line) }
   if not options.dry_run { Console.print("updated") }
+}
+
+fn forget_items(folder: Path, names: [Text]) {
+  claim before Console.print(_) { store.forget_items returned _ }
+
+  for line in store.forget_items(folder, names).lines { Console.print(line) }
 }
 
 fn main() -> u8 {

@@ -61,6 +61,27 @@ pub fn replace_items(folder: Path, list: [Listed], allows_loss: Bool) -> Update 
 // Unsets the named items. Their earlier values are in the file's spare places, so a whole new file
 // is renamed over it, even if the items are already unset.
 pub fn forget_items(folder: Path, names: [Text]) -> Wipe {
+  // All that's written is a file that's made afresh from what was decided for the state that was
+  // read.
+  claim before io.save(_, saved, _) {
+    last image.restore returned found
+      and last forget.decide(given, given_names) returned next
+      and given == found
+      and given_names == names
+      and last Image.new(contents) returned fresh
+      and contents == next.contents
+      and saved == fresh.file
+  }
+
+  claim before io.save(_, _, _) {
+    check_no_backup returned _ and remove_unfinished_copies returned _
+  }
+
+  claim before io.remove(_, _) { forget.decide returned _ and check_no_backup returned _ }
+  claim io.save.calls.size <= 1
+  claim succeeds == io.save(durable: true) returned _
+  claim never uses files except [files.read, io.lock, io.remove, io.save]
+
   _lock = io.lock("{folder}/", lock_wait)
   path = state_path(folder)
   restored = image.restore(io.read(path))
