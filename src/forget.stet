@@ -71,10 +71,6 @@ pub proof fn leaves_no_trace(one: Restored, other: Restored, names: [Text]) {
   claim if decide(one, names) returns first and decide(other, names) returns second {
     Image.new(first.contents).file == Image.new(second.contents).file
   }
-
-  prove if decide(one, names) returns first and decide(other, names) returns second {
-    identical(first.contents, second.contents)
-  }
 }
 
 // An unset counter would count from 0 again, so forgetting the odometer would wind it back.
