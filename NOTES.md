@@ -61,9 +61,10 @@ report, even if its odometer is lower.
   1 ms for each MB.
 - Each save writes about 20 bytes of index for every item, changed or not.
 - An item that goes back to its saved value is unchanged. Values are compared as JSON text.
-- An item that's restored as older stays older until an accepted line gives it a value. If that's
-  the restored value, it isn't written again, and keeps its time. Being older doesn't make an item
-  changed: it isn't planned or listed after `finished without`, and doesn't change the exit code.
+- An item that's restored as older stays older until an accepted line gives it a value, or it's
+  forgotten. If a line gives it the restored value, it isn't written again, and keeps its time. Being
+  older doesn't make an item changed: it isn't planned or listed after `finished without`, and
+  doesn't change the exit code.
 - A warning that follows a return of power, or comes after the last one's deadline, is a new one and
   gets the whole window. If the last is still in force after its deadline, the saver prints
   `power outlasted the warning` first.
@@ -120,4 +121,4 @@ report, even if its odometer is lower.
 - A `forget` that names an unknown item, or a counter that has a value, forgets nothing, and gives
   the first such name. A counter that's unset is forgotten like any other item.
 - A `forget` writes a whole new file even if its items are already unset, so that too fails on a
-  full disk.
+  full disk. It has removed any hidden copies by then, to free their space.

@@ -50,7 +50,7 @@ new values, which all change at one moment. While the power is steady, it saves 
 |-|-|
 | `note an unfinished or damaged write was passed over` | One of the last two saves isn't whole, so the other is restored |
 | `note damaged NAMES` | These items are older and unset, since a value in their group was damaged. It follows any other note, and is gone once a run has started from the state. `report` changes nothing |
-| `current NAME TIME VALUE`, `older NAME TIME VALUE` | An item as restored, and when it was saved, or `unset`. An older one had a later value that was lost, and stays older until a line gives it a value |
+| `current NAME TIME VALUE`, `older NAME TIME VALUE` | An item as restored, and when it was saved, or `unset`. An older one had a later value that was lost, and stays older until a line gives it a value, or it's forgotten |
 | `ready` | The report is over |
 | `acknowledged N` | The changes up to line N are either saved, or sure to be reported as older |
 | `refused N WHY` | Line N changed nothing |
@@ -103,6 +103,29 @@ changes nothing.
 twice the new size less the old size free. `--dry-run` needs none. An update needs memory of about
 twice the larger file's size.
 
+## Forgetting items
+`forget FOLDER NAME...` wipes items, as before a sale, while no saver is running. For a car with the
+items of example/items.json:
+
+    $ tmp/main forget tmp/car radio route
+    forgot route
+    forgot radio
+
+Each stays in the list, and is then `current NAME unset`, as in a new car. Every other item stays as
+it was, even a related one. Any notes are printed first, as in a report, and are gone afterward.
+Nothing is printed until the result is on the disk. By then the state has no copy of the items' last
+or earlier values, and any hidden copy that a cut or a kill left in the folder is gone.
+
+**It doesn't scrub the disk's freed blocks,** so someone who reads the raw disk may still find the
+values. Nor does it remove copies that you made yourself. It refuses while a backup of the state
+file is in the folder, but doesn't notice a saved report, an archive or anything in a subfolder.
+
+**A counter that has a value, such as the odometer, can't be forgotten,** since it would count from
+0 again. After such a refusal, an unknown name, a full disk or anything that would fail a report, it
+says why on standard error, exits with 1 and forgets nothing. With no names, it exits with 2. A power
+cut leaves the whole old state or the whole new one, and the command can safely be repeated. It needs
+as much free space and memory as a start.
+
 ## How it works
 - **One file of fixed size has two places for each item** (src/image.stet). A save writes the changed
   items of one related group to their spare places, with a checksummed index, and calls fdatasync.
@@ -116,6 +139,7 @@ twice the larger file's size.
   them, and may drop the save for another group's essential change. NOTES.md says when.
 - **An update writes a whole new file, and renames it over the old one,** as a start does. It first
   matches the items (src/matching.stet), and checks what would be lost (src/update.stet).
+- **So does `forget`** (src/forget.stet), which leaves behind the earlier values in the spare places.
 
 ## What's proved, and what's tested
 ### The state file
@@ -211,6 +235,18 @@ Proved, for any state that has been read:
 The lines that it prints, the lock, and the list of items in the new file are only tested. So is the
 save's being all or nothing, which needs a file system whose renames survive a cut whole, unlike FAT.
 
+### Forgetting
+Proved, for any state that has been read:
+- The names are refused just if one is unknown, or is a counter that has a value.
+- Each named item is then current and unset. Every other keeps its value, time and mark, and no
+  counter's value changes.
+- The new file is the same byte for byte, whatever values, times and marks the named items had.
+- That file is all that's saved. If the names are refused, nothing is saved or removed. Nothing is
+  printed on standard output until the save has finished.
+
+The lines that it prints, the lock, which hidden copies it removes, and noticing a backup are only
+tested. So is the save's being all or nothing, as for an update.
+
 ### The whole program
 That the rules in NOTES.md hold from one start to the next is only tested. The real main runs on a
 simulated machine, with kills, power cuts and failing syncs.
@@ -222,8 +258,10 @@ simulated machine, with kills, power cuts and failing syncs.
 - src/damage.tests damages values after drawn saves and tears, and compares the whole report.
 - src/update_command.tests kills an update, cuts its power or fails its disk at each file operation,
   and runs other commands beside it. src/update_series.tests compares drawn updates with a model.
+- src/forget_command.tests puts `forget` through the same faults and other commands, and searches
+  every file for the forgotten values after a cut.
 - The scripts in test/ try the built program with real signals, pipes and locks, a long line, a
-  stalled reader and killed updates. No real power was cut.
+  stalled reader, and kills during `update` and `forget`. No real power was cut.
 
 The checksums are checked at every start. Before each save, the saver checks that the file still has
 its last index, and that the next one fits its place.
