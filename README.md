@@ -142,6 +142,11 @@ as much free space and memory as a start.
 - **So does `forget`** (src/forget.stet), which leaves behind the earlier values in the spare places.
 
 ## What's proved, and what's tested
+A *group* is a set of related items. The state file has two *places* for each item, one in use and
+one spare. Each save writes an *index*, which gives every item's place, checksum, time and *mark*:
+whether it's current or older. The file keeps the last two indexes. An item is *lost* if it was
+restored as older, and has been given no value since.
+
 ### The state file
 Proved:
 - No two places share a 4 KB block, and each value that a save writes fits its place.
@@ -150,16 +155,17 @@ Proved:
   then succeeded.
 - The next index moves each changed item to its other place, and calls it current. Every other item
   keeps its value and its time, and has the mark that the saver asked for.
-- Whatever bytes a cut leaves in the spare places, a start restores the last confirmed save, unless
-  the other index is no earlier and matches all of its checksums. Once all of a save's writes are in
-  the file, a start restores that save (src/image_cuts.stet).
+- Whatever bytes a cut leaves in the spare places, a start restores the last confirmed save, or one
+  that's no earlier and matches all of its checksums. Once all of a save's writes are in the file, a
+  start restores that save (src/image_cuts.stet).
 - Each value that's restored matches its checksum.
 - Of the save that a start has chosen, each group with a bad value comes back wholly unset and
   older, and every other item as it was saved. That's an error just if such a group has a counter.
-- If a start succeeds, and the later index has no bad value that the earlier one doesn't share, each
-  counter is as the later index has it. So is every item that isn't listed as damaged. The same
-  holds of an index that's the only one that can be read.
-- The copy that a start writes holds what it restored, given that each value fits its item.
+- Damage to values that both of the last two saves use never takes a counter back. If the start
+  succeeds, each counter is as the later save has it, and so is every item that isn't listed as
+  damaged. If only one index can be read, they're as that one has them.
+- The new file that a start writes holds the values, times and marks that it restored, given that
+  each value fits its item.
 
 These stop at the disk. They're about the calls that a save makes, and about the bytes that a start
 reads, and no proof joins the two. That assumes a disk that keeps what it has synced and whose torn
@@ -167,34 +173,47 @@ writes stay inside their 4 KB blocks, that no torn write matches its checksum, a
 program changes the file. Noticing a file that has been replaced is only tested, as are the report's
 notes, and going back to the earlier save when it's damaged and the later one is torn.
 
+Damage to the latest save alone brings back the one before it, even if its odometer is lower. A
+start, an update or a `forget` then prints a note, and goes on from that earlier save.
+
+Each of those three writes a whole new file. For all of them, it's only tested that the file has the
+right list of items, with its counters and relations, and that it takes the old file's place, all or
+nothing. That needs a file system whose renames survive a cut whole, unlike FAT. The lock that keeps
+commands apart is only tested too.
+
 ### Items and confirmations
 Proved:
 - `init` accepts only items with distinct names, and an odometer only as a counter. Such items share
   a group just when a chain of relations joins them.
-- A line that has been parsed is accepted just when each value fits, and each counter gets a whole
-  number that's no lower. It then changes the items that it names and no others. A refused line
-  changes nothing. Only an accepted line that names a lost item clears its mark.
-- While the saver runs, neither a counter's live value nor the one that it takes as saved ever
+- A well-formed line that names only known items is accepted just when each value fits, and each
+  counter gets a whole number that's no lower. It then changes those items and no others. A refused
+  line changes nothing. In a run, a lost item stays older until an accepted line names it.
+- While the saver runs, neither a counter's latest value nor the one that it takes as saved ever
   falls, and no value picked for writing is below the saved one.
 - A group's save has all of its changed items as they were when it began, and no others. The saver
   takes them as saved, and prints `saved`, only after the store has called that save done. Other
   groups' changes stay unsaved, and so do those that came during the save.
 - When the saver acknowledges a line, no write has failed since the last confirmed index. Each item
   that's current in that index isn't lost, and has the length and checksum of its latest value.
-- The report calls an item current or older as the restored index does, with its restored value.
+- The report calls an item current or older as the restored index does, and gives its restored value
+  if it has one.
 
-Reading a line's JSON and matching its names to items are only tested, as are the names and numbers
-after `saved` and `acknowledged`.
+Reading the input, parsing a line's JSON and matching its names to items are only tested. So are the
+names and numbers after `saved` and `acknowledged`, and the report's times and its `unset`. Taking in
+the waiting lines at a stop isn't proved, and REVIEWS.md has a case where some are lost.
 
 ### The order of saves
+Saving goes in *rounds*, in which each group has a *turn* of up to three tries. The *schedule* picks
+each save from a *plan*, which ranks the waiting groups. NOTES.md has the full rules.
+
 Proved:
 - Each save that the saver begins is the one that the schedule has just picked.
-- With any power, while a changed essential item still has its turn in the round (see NOTES.md), the
-  next action is to save a group that has a changed essential item. During a warning that also holds
-  after its turn, until three failed saves have been counted for it.
+- While a changed essential item is waiting for its turn in the round, the next save is of a group
+  that has an essential change. During a warning that also holds after its turn, until three failed
+  saves have been counted for it.
 - During a warning, such a change waits for no group that has had a turn since its own last one. A
-  group that's saved, or fails its third try, goes behind all of the others. Only that, or a change
-  in the power, alters their order.
+  group goes behind all of the others once a save that began in this warning succeeds, or fails its
+  third try. Only that, or a change in the power, alters their order.
 - A save uses up only its own group's tries. A warning or a return of power gives every group three
   new ones, and every warning gets the same window. The schedule takes a warning for a repeat just
   when another is in force, and its deadline hasn't passed.
@@ -206,37 +225,40 @@ Proved:
 - Given each group's rank and estimate, a plan puts essential groups first, in the order of their
   last turns. Of those that have had none, the ones with no optional change lead if they don't all
   fit. Otherwise it goes by importance.
-- A plan leaves a group out just when that's optional and doesn't fit after those ahead of it, and
-  a plan that's expected to overrun has no optional group.
+- A plan leaves a group out just when that's optional and, after those ahead of it, doesn't fit in
+  the time that the plan was given. A plan that's expected to overrun that time has no optional group.
 - The schedule has a save give way only during a warning, and never one of only essential items.
   Asked during a warning, it drops an optional save that began before it, or that holds up another
   group's essential change with tries left. It drops an essential save only if another group has
   changes, all of them essential, and has had no turn.
 
-No proof says that anything happens in time. These are only tested: measuring a save, which signals
-count as a new warning, when input is taken in, when rounds begin, following the plan's order within
-each kind, counting each save toward a turn, asking between pieces whether to give way, and whether
-time is short enough for an essential save to do so.
+No proof says that anything happens in time. These are only tested:
+- That a plan is given no more time than is really left, so that a warning skips what won't fit.
+- That saves follow the plan's order, beyond putting essential groups first and by turns.
+- Measuring a save, and counting it toward a turn.
+- Which signals count as a new warning, when input is taken in, and when rounds begin.
+- Asking between a save's pieces whether to give way, and whether time is short enough for an
+  essential save to do so.
 
 ### Updates
-Proved, for any state that has been read:
+Proved, starting from the state that a report would show:
 - No accepted list has a `was` twice, or one that's also an item's name.
 - Items are matched, and groups are cleared, just as described above. Each item then has its stored
   value, time and mark, or is unset: older if it's cleared, and current if it's added.
 - A valid list is refused just in the cases above.
-- Each counter that has a value stays a counter, with the same name and value, so no series of
-  updates lowers or unsets the odometer. Without `--allow-loss`, every value is kept.
+- An update never decides to lower or unset the odometer: each counter that has a value stays a
+  counter, with the same name and value. Without `--allow-loss`, every value is kept.
 - No older item becomes current, and each value suits its new item.
 - If an item keeps a value, each of its new relatives that isn't added is kept too. The two were in
   one group before, or are both current.
 - An update saves at most one file, which holds the values, times and marks that were decided. A
   refusal or a dry run saves nothing. Only a dry run prints on standard output with no finished save.
 
-The lines that it prints, the lock, and the list of items in the new file are only tested. So is the
-save's being all or nothing, which needs a file system whose renames survive a cut whole, unlike FAT.
+The lines that it prints are only tested. So is keeping the odometer through a series of updates,
+since that relies on each new file's list of items.
 
 ### Forgetting
-Proved, for any state that has been read:
+Proved, starting from the state that a report would show:
 - The names are refused just if one is unknown, or is a counter that has a value.
 - Each named item is then current and unset. Every other keeps its value, time and mark, and no
   counter's value changes.
@@ -244,8 +266,9 @@ Proved, for any state that has been read:
 - That file is all that's saved. If the names are refused, nothing is saved or removed. Nothing is
   printed on standard output until the save has finished.
 
-The lines that it prints, the lock, which hidden copies it removes, and noticing a backup are only
-tested. So is the save's being all or nothing, as for an update.
+So the new file is proved to have no trace of the values. That no other copy stays in the folder is
+only tested: replacing the old file, removing just the hidden copies, and noticing a backup. So are
+the lines that it prints.
 
 ### The whole program
 That the rules in NOTES.md hold from one start to the next is only tested. The real main runs on a
