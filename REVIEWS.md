@@ -58,3 +58,96 @@ Each of these was seen. None is counted as a bug, since it's documented or could
    README.md say that one which fails changes nothing.
 7. **On a full disk the saver doesn't start,** so that trip isn't saved. An earlier ticket accepted
    this.
+
+## 2027-01-08, second review, at b402aaf
+Three more bugs were found. None shows with a pipe as the input and a plain state file. The code is
+the same as above, so that bug is still open. These were tried on the built program, and were right
+but for what's below:
+- One processor core, a line just before a warning, and a stop with 1 MB waiting and 500 items.
+- Output to a stalled terminal or socket, closed descriptors, a hangup, and a reset connection.
+- Slow and failing syncs at the start and in a warning, and signals during an update.
+- Lists with no items, 5,000 items, 499 that all name each other, and a 20 MB name.
+- Odd folder names, one state's folder inside another's, five `init`s at once, and `forget` beside
+  backups and other files with 19 odd names.
+- Two million readings among 10,000 warnings and returns, in under 4 MB throughout. A 1.5 GB line,
+  and a start during a report on a 6 GB state.
+
+No real power was cut, the clock wasn't changed, and everything ran as one user.
+
+### Bug 1: through a link, an update runs beside the saver and winds the odometer back
+**Input.** The state file is a link into a subfolder. The saver is given the outer folder, and the
+update the inner one:
+
+    tmp/main init tmp/car/v1 example/items.json
+    ln -s v1/state tmp/car/state
+    seq -f '{"odometer": %.0f}' 2000000 | tmp/main run tmp/car --interval 1ms > tmp/log &
+    sleep 0.1; tmp/main update tmp/car/v1 example/items.json; wait
+    grep '^saved' tmp/log | tail -1; tmp/main report tmp/car
+
+**Right answer.** The odometer is at least its last `saved` value, by SPEC.md and rules 1 and 11. The
+update could wait or give up, as it does when both are given one folder, or the link could be
+refused, as one that leaves the folder is. No other program changed the file.
+
+**What it did.** The update printed `updated` while the saver ran. In 9 runs of 10, the odometer came
+back below its confirmed value, as in `saved odometer=151552` and then `current` at 131072, with no
+note. The saver's later saves failed, and it exited with 1. With a reading every millisecond, an
+update, a `forget` and a second `run` each lowered it in 10 runs of 10, and themselves exited with 0.
+
+### Bug 2: on a packet socket, a line over 64 KB is lost, and takes the next line with it
+**Input.** After `tmp/main init tmp/car example/items.json`, send three valid lines, one to a packet:
+
+    import socket, subprocess
+    ours, theirs = socket.socketpair(type=socket.SOCK_SEQPACKET)
+    ours.send(b'{"route": "%s"}\n' % (b"x" * 70000))
+    ours.send(b'{"odometer": 2}\n')
+    ours.send(b'{"radio": 1}\n')
+    ours.close()
+    subprocess.run(["tmp/main", "run", "tmp/car"], stdin=theirs)
+
+**Right answer.** All three are saved, since the route may take 2 MB. At the least, README.md says that
+after `acknowledged 2` the odometer is "either saved, or sure to be reported as older".
+
+**What it did.** It printed `refused 1 expected a JSON object…`, `saved radio` and `acknowledged 2`,
+and exited with 0. A report has `current odometer unset`, and the lines' numbers are out by one from
+there on. A datagram socket loses the same two lines. A stream socket, or a route of 65,000 letters,
+saves all three.
+
+### Bug 3: after a hangup, it says that changes weren't saved, though all were
+**Input.** In a new car, send a reading through a terminal, and then close the terminal:
+
+    import os, pty, subprocess
+    ours, theirs = pty.openpty()
+    saver = subprocess.Popen(["tmp/main", "run", "tmp/car"], stdin=theirs, stdout=subprocess.PIPE)
+    os.write(ours, b'{"odometer": 5}\n')
+    while saver.stdout.readline() != b"acknowledged 1\n": pass
+    os.close(ours)
+    print(saver.communicate()[0].decode(), saver.returncode)
+
+**Right answer.** `saved odometer=5`, and no message that says otherwise. It may fairly say that the
+input failed, and exit with 1 for that.
+
+**What it did.** It printed `saved odometer=5`, the input's error, and then
+`dashsave: some changes weren't saved`. A report has the odometer `current` at 5, so only the message
+is wrong. A dashboard that uses one socket both ways gets it too, if it closes with output unread.
+
+### More gaps for the owner to decide
+Each of these was seen. None is counted as a bug, since it's documented or could fairly be wanted.
+
+8. **Three slow trial writes at the start can cost the route later.** They took 60 ms each. Twenty
+   small saves then took about 3 ms each, but a warning still skipped a 1 MB route, as needing 299 ms.
+   It took 11 ms once the power was back. Only large saves replace those timings, as NOTES.md says.
+9. **The odometer's three tries can all go in a warning's first millisecond.** After three failed
+   syncs the disk worked again, and the radio was saved. The saver printed `finished without odometer`,
+   and left the other 199 ms unused.
+10. **A change just before a warning needs two syncs, and one just after it needs one.** With 120 ms
+    syncs, a reading sent 2 ms before the warning was first marked as older, and saved at 242 ms,
+    past the deadline. One sent 2 ms after it was saved at 129 ms.
+11. **A passing problem at the start leaves the whole trip without a saver.** `run` exits with 1 if one
+    trial write's sync fails. So it does if a `report` holds the folder for over 2 s, as one did when
+    its read was slowed. Neither page mentions either case.
+12. **A saver that's never idle stops acknowledging.** With `--interval 10ms`, 15 ms syncs and a reading
+    every 5 ms, it went on saving, but acknowledged only the first 4 of 600 lines.
+13. **`finished` can be a warning's last word though a change was then left out.** A route that came
+    just after it, and wasn't expected to fit, got no `skip` or `finished without`.
+14. **If the state is a link to `car.bin` beside it, a killed update blocks `forget`.** That calls the
+    program's own hidden copy a backup, and refuses instead of removing it.
