@@ -1,7 +1,7 @@
 // Reaches one state by several paths, with the real main on a simulated machine.
 import file_details
 import io
-import server/scenarios { HostProcess, run_command, set_disk_fault, start_command, wait }
+import server/scenarios { HostProcess, run_command, start_command, wait, write_file }
 import ./fixtures { example_items }
 import ./main
 
@@ -50,5 +50,54 @@ test "an update of a linked state's own folder doesn't wind the odometer back" {
     saver.close_input()
     expect saver.wait_for_exit(5s) is not none and updating.wait_for_exit(5s) is not none
     expect restored("car/v1") >= confirmed(saver)
+  })
+}
+
+// `alias` is a link to `car`.
+table Folder | path: Str {
+  outer      | "car"
+  inner      | "car/v1"
+  alias      | "alias"
+}
+
+type Rival = update | forget | run
+
+fn Rival.command(self, folder: Str) -> Text {
+  match self {
+    :update => "update {folder} items.json"
+    :forget => "forget {folder} radio"
+    :run => "run {folder}"
+  }
+}
+
+// When the state is moved from `car` to `car/v1`, and a link is left in its place.
+type Move = not_at_all | before_the_start | while_saving
+type Lead = Int where 1 <= it <= 8
+
+fn move_and_link() {
+  io.rename("car/state", "car/v1/state") catch _ { panic("init made it") }
+  link("car/state", to: "v1/state")
+}
+
+test "by whatever paths two commands reach a state, no confirmed odometer is lost" (lead: Lead) {
+  set_time_limit(120s)
+  with_state_in("car", () => {
+    write_file("car/v1/notes", "")
+    link("alias", to: "car")
+    move = each(Move.all)
+    if move is :before_the_start { move_and_link() }
+    saver = start_command("run {each(Folder.all).path} --interval 1ms")
+    drive(saver, 1, 2)
+    wait(1s)
+    if move is :while_saving { move_and_link() }
+
+    drive(saver, 2, 2 + lead)
+    rival = start_command(each(Rival.all).command(each(Folder.all).path))
+    rival.close_input()
+    drive(saver, 10, 25)
+    expect rival.wait_for_exit(5s) is some(0 | 1)
+    saver.close_input()
+    expect saver.wait_for_exit(5s) is some(0 | 1)
+    expect restored(if move is :not_at_all { "car" } else { "car/v1" }) >= confirmed(saver)
   })
 }
