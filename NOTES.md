@@ -13,7 +13,8 @@
   doesn't know every earlier value.
 
 ## Rules that must always hold
-1. My odometer never comes back lower than the last value that was confirmed as saved.
+1. My odometer never comes back lower than the last value that was confirmed as saved, by whatever
+   path a command reaches the state.
 2. Related items come back from the same moment, or are all unset, wherever the power was cut and
    whatever gave way or was damaged.
 3. Essential items are attempted before optional ones, however little time there is. During a
@@ -95,7 +96,8 @@ report, even if its odometer is lower.
 - If such a group has a counter, or the list of items or both indexes are damaged, `run`, `report`,
   `update` and `forget` exit with 1, and leave the file alone.
 - If the state file is moved, cut short or replaced while a saver runs, its later saves fail and
-  leave the new file alone. A replacement in the middle of a save may go unnoticed.
+  leave the new file alone, even if that's a link to the old one. A replacement in the middle of a
+  save may go unnoticed.
 - While a saver, an update or a `forget` runs, any of those or a report on its folder gives up after
   2 s.
 - Standard output never holds up a save. Past 100,000 unread lines, more are dropped and then counted

@@ -35,6 +35,10 @@ of items and two indexes, which come to 12 KB for a few items and about 80 KB fo
 for example/items.json, and 20 GB for 500 items of 20 MB. A start or a report also needs memory of
 about twice the file's size.
 
+**The state file, `FOLDER/state`, can't be a symbolic link.** Every command refuses one, and exits
+with 1. A link to the folder works. A hard link to the file is only a backup, which the next start
+leaves behind.
+
 ## Running
 `run` prints the report, and then reads changes from standard input. Each line is a JSON object of
 new values, which all change at one moment. While the power is steady, it saves every `--interval`
@@ -179,7 +183,7 @@ start, an update or a `forget` then prints a note, and goes on from that earlier
 Each of those three writes a whole new file. For all of them, it's only tested that the file has the
 right list of items, with its counters and relations, and that it takes the old file's place, all or
 nothing. That needs a file system whose renames survive a cut whole, unlike FAT. The lock that keeps
-commands apart is only tested too.
+commands apart, and refusing a linked state, are only tested too.
 
 ### Items and confirmations
 Proved:
@@ -283,6 +287,7 @@ simulated machine, with kills, power cuts and failing syncs.
   and runs other commands beside it. src/update_series.tests compares drawn updates with a model.
 - src/forget_command.tests puts `forget` through the same faults and other commands, and searches
   every file for the forgotten values after a cut.
+- src/links.tests races a saver with commands that reach its state by other paths.
 - The scripts in test/ try the built program with real signals, pipes and locks, a long line, a
   stalled reader, and kills during `update` and `forget`. No real power was cut.
 

@@ -1,7 +1,10 @@
 // Reaches one state by several paths, with the real main on a simulated machine.
 import file_details
 import io
-import server/scenarios { HostProcess, run_command, start_command, wait, write_file }
+import server/scenarios {
+  HostProcess, read_file_bytes, run_command, start_command, wait, write_file,
+}
+import ./commands { expect_failure }
 import ./fixtures { example_items }
 import ./main
 
@@ -99,5 +102,41 @@ test "by whatever paths two commands reach a state, no confirmed odometer is los
     saver.close_input()
     expect saver.wait_for_exit(5s) is some(0 | 1)
     expect restored(if move is :not_at_all { "car" } else { "car/v1" }) >= confirmed(saver)
+  })
+}
+
+test "every command refuses a linked state, and a saver on its own folder goes on" {
+  with_state_in("car/v1", () => {
+    link("car/state", to: each("v1/state", "nowhere"))
+    saver = start_command("run car/v1")
+    wait(1s)
+    before = read_file_bytes("car/v1/state")
+    others: List<Text> = ["report car", "update car items.json --dry-run"]
+    for command in Rival.all.map(rival => rival.command("car")) + others {
+      expect_failure(command, [`"car/state": it's a symbolic link, which isn't followed`])
+    }
+
+    expect_failure("init car items.json", [`"car/state": it already exists`])
+    expect read_file_bytes("car/v1/state") == before
+    drive(saver, 7, 8)
+    saver.close_input()
+    expect saver.wait_for_exit(5s) == 0 and restored("car/v1") == 7
+    expect run_command("report car/v1").stdout.starts_with("current odometer ")
+  })
+}
+
+test "a link to the folder works, and shares its lock" {
+  with_state_in("car", () => {
+    link("alias", to: "car")
+    (ours, theirs) = each(("alias", "car"), ("car", "alias"))
+    saver = start_command("run {ours}")
+    wait(1s)
+    command = each(Rival.all).command(theirs)
+    kept_out = run_command(command)
+    expect kept_out.exit_code == 1 and kept_out.stderr.contains("busy")
+    drive(saver, 7, 8)
+    saver.close_input()
+    expect saver.wait_for_exit(5s) == 0
+    expect run_command(command).exit_code == 0 and restored(theirs) == 7
   })
 }

@@ -26,7 +26,14 @@ pub fn create(folder: Path, items: [Item]) {
 
 pub fn inspect(folder: Path) -> Restored {
   _lock = io.lock("{folder}/", lock_wait, shared: true)
-  image.restore(io.read(state_path(folder)))
+  read_state(state_path(folder))
+}
+
+// Commands take turns by the lock of the folder that they're given. A link could lead to a file in
+// another folder, which has a lock of its own.
+fn read_state(path: Path) -> Restored {
+  if io.stat_no_follow(path)?.kind == :link { fail io.error(path, :link) }
+  image.restore(io.read(path))
 }
 
 // Gives the state a new list of items. A whole new file is renamed over the old one, so a cut
@@ -52,7 +59,7 @@ pub fn replace_items(folder: Path, list: [Listed], allows_loss: Bool) -> Update 
 
   _lock = io.lock("{folder}/", lock_wait)
   path = state_path(folder)
-  restored = image.restore(io.read(path))
+  restored = read_state(path)
   decided = update.decide(restored, list, allows_loss)
   io.save(path, Image.new(decided.contents).file)
   decided
@@ -84,7 +91,7 @@ pub fn forget_items(folder: Path, names: [Text]) -> Wipe {
 
   _lock = io.lock("{folder}/", lock_wait)
   path = state_path(folder)
-  restored = image.restore(io.read(path))
+  restored = read_state(path)
   decided = forget.decide(restored, names)
   check_no_backup(folder)
   remove_unfinished_copies(folder)
@@ -153,7 +160,7 @@ pub fn open(folder: Path) -> (Store, Restored) {
 
   lock = io.lock("{folder}/", lock_wait)
   path = state_path(folder)
-  restored = image.restore(io.read(path))
+  restored = read_state(path)
 
   // After a kill or a failed sync, what was just read may be only in the kernel's cache. A new copy
   // is surely on the disk, and has all its blocks allocated before any warning.
@@ -299,9 +306,9 @@ spec fn is_written(offset: Int) -> Bool {
 }
 
 // A save builds on the last one, so it would be lost in a file that has been moved, cut short or
-// replaced, as by a backup. The folder's lock keeps out only other savers.
+// replaced, as by a backup or a link. The folder's lock keeps out only other savers.
 fn Store.check_file(self) {
-  found = io.stat(@path) else fail io.error(@path, :missing)
+  found = io.stat_no_follow(@path) else fail io.error(@path, :missing)
   encoded = @index.encode()
   is_as_left = found.is_same_file(@file.stat())
     and found.size == @layout.file_bytes
