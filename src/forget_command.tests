@@ -250,3 +250,12 @@ test "a saver that starts during a forget waits for it, and its odometer is kept
     expect readable_secrets() == []
   })
 }
+
+test "the seat isn't forgotten without the mirrors" {
+  with_saved_car(() => {
+    expect run_command("run car", input: `{"seat": "low", "mirrors": "down"}`).exit_code == 0
+    before = report()
+    _ = run_command("forget car seat")
+    expect report()[4..6] == before[4..6]
+  })
+}
