@@ -1,4 +1,5 @@
 // Whether items may be forgotten, what that leaves of a state, and what it says.
+import ./catalog
 import ./image { Contents, Entry, Image, Restored }
 import ./report
 
@@ -42,6 +43,19 @@ pub fn decide(restored: Restored, names: [Text]) -> Wipe {
   claim if succeeds {
     every at, item in was.items {
       if item.counter { result.contents.values[at] == was.values[at] }
+    }
+  }
+
+  // No request splits a group: any two related items are both as they were, or both unset.
+  spec groups = catalog.groups(was.items)
+  claim if succeeds {
+    every at, value in result.contents.values {
+      every other_at, other in result.contents.values {
+        if groups[at] == groups[other_at] {
+          (value == was.values[at] and other == was.values[other_at])
+            or (value == "" and other == "")
+        }
+      }
     }
   }
 
