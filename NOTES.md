@@ -4,9 +4,6 @@
 - **May the odometer be forgotten?** The ticket makes no exception for it, but an unset odometer
   counts from 0 again, which breaks rule 1. So `forget` refuses it once it has a value. That goes for
   every counter, as in an update, since a counter can't go down and an odometer may have any name.
-- **May an item be forgotten without its relatives?** It's taken that it may, and that they stay as
-  they were, just as when one update drops it and another adds it again. So the trip can be wiped
-  though it's related to the odometer. For rules 2 and 5, forgetting counts as a new value.
 - **Does rule 13 cover files that someone else put in the folder?** `forget` never removes or changes
   those. It's refused while one is a backup of the state, or can't be read to find out. But it
   doesn't look in subfolders, or search other files, such as a saved report or an archive, since it
@@ -16,12 +13,12 @@
 1. My odometer never comes back lower than the last value that was confirmed as saved, by whatever
    path a command reaches the state.
 2. Related items come back from the same moment, or are all unset, wherever the power was cut and
-   whatever gave way or was damaged.
+   whatever gave way, was damaged or was forgotten.
 3. Essential items are attempted before optional ones, however little time there is. During a
    warning, an optional save never begins while an essential change is waiting to be attempted.
 4. An item that hasn't changed isn't written.
 5. An item that's reported as current has the last value that was acknowledged for it, or a later
-   one, however many starts ago that was.
+   one, however many starts ago that was. For this rule, forgetting counts as a new value.
 6. An optional item is left out only if recent write times say that it won't fit.
 7. If the power returns midway, nothing is lost, and the next warning works like the first.
 8. During a warning, no group has two turns while another's essential change waits for one.
@@ -122,5 +119,7 @@ report, even if its odometer is lower.
   which the next start, update or `forget` removes.
 - A `forget` that names an unknown item, or a counter that has a value, forgets nothing, and gives
   the first such name. A counter that's unset is forgotten like any other item.
+- Only then does a `forget` look for relatives that were left out. One that has a value refuses it
+  even if the named items are already unset. One that has none keeps its mark.
 - A `forget` writes a whole new file even if its items are already unset, so that too fails on a
   full disk. It has removed any hidden copies by then, to free their space.

@@ -116,7 +116,7 @@ items of example/items.json:
     forgot radio
 
 Each stays in the list, and is then `current NAME unset`, as in a new car. Every other item stays as
-it was, even a related one. Any notes are printed first, as in a report, and are gone afterward.
+it was. Any notes are printed first, as in a report, and are gone afterward.
 Nothing is printed until the result is on the disk. By then the state has no copy of the items' last
 or earlier values, and any hidden copy that a cut or a kill left in the folder is gone.
 
@@ -124,11 +124,19 @@ or earlier values, and any hidden copy that a cut or a kill left in the folder i
 values. Nor does it remove copies that you made yourself. It refuses while a backup of the state
 file is in the folder, but doesn't notice a saved report, an archive or anything in a subfolder.
 
+**Related items are forgotten together.** A request is refused if it leaves out a relative that has
+a value, current or older, even through a chain. Each such relative is named:
+
+    $ tmp/main forget tmp/car seat
+    dashsave: mirrors is related and has a value, so it can't be left out
+
 **A counter that has a value, such as the odometer, can't be forgotten,** since it would count from
-0 again. After such a refusal, an unknown name, a full disk or anything that would fail a report, it
-says why on standard error, exits with 1 and forgets nothing. With no names, it exits with 2. A power
-cut leaves the whole old state or the whole new one, and the command can safely be repeated. It needs
-as much free space and memory as a start.
+0 again. So **the trip can't be forgotten while its odometer has a value.**
+
+After such a refusal, an unknown name, a full disk or anything that would fail a report, it says why
+on standard error, exits with 1 and forgets nothing. With no names, it exits with 2. A power cut
+leaves the whole old state or the whole new one, and the command can safely be repeated. It needs as
+much free space and memory as a start.
 
 ## How it works
 - **One file of fixed size has two places for each item** (src/image.stet). A save writes the changed
@@ -263,9 +271,11 @@ since that relies on each new file's list of items.
 
 ### Forgetting
 Proved, starting from the state that a report would show:
-- The names are refused just if one is unknown, or is a counter that has a value.
+- The names are refused just if one is unknown, is a counter that has a value, or shares a group with
+  an item that has a value and isn't named.
 - Each named item is then current and unset. Every other keeps its value, time and mark, and no
   counter's value changes.
+- Any two items of a group then both have the values that they had, or are both unset.
 - The new file is the same byte for byte, whatever values, times and marks the named items had.
 - That file is all that's saved. If the names are refused, nothing is saved or removed. Nothing is
   printed on standard output until the save has finished.

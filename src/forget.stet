@@ -16,6 +16,13 @@ Refusal is Shown {
   }
 }
 
+// The relatives that have a value, and weren't named.
+pub data LeftOut { names: List<Text> }
+
+pub fn LeftOut.lines(self) -> List<Text> {
+  @names.map(name => "{name} is related and has a value, so it can't be left out")
+}
+
 pub fn decide(restored: Restored, names: [Text]) -> Wipe {
   spec was = restored.contents
   spec are_known = every name in names {
@@ -23,7 +30,7 @@ pub fn decide(restored: Restored, names: [Text]) -> Wipe {
   }
 
   claim succeeds
-    == (are_known and every at, item in was.items {
+    == (are_known and names_all_relatives(was, names) and every at, item in was.items {
       not (names.has(item.name) and item.counter and was.values[at] != "")
     })
 
@@ -61,6 +68,8 @@ pub fn decide(restored: Restored, names: [Text]) -> Wipe {
 
   stored = restored.contents
   for name in names { check(name, stored) }
+  left_out = relatives_left_out(stored, names)
+  if not left_out.is_empty() { fail LeftOut { names: left_out } }
 
   forgotten = stored.items.filter(item => names.has(item.name))
   Wipe {
@@ -89,10 +98,58 @@ pub proof fn leaves_no_trace(one: Restored, other: Restored, names: [Text]) {
 
 // An unset counter would count from 0 again, so forgetting the odometer would wind it back.
 fn check(name: Str, stored: Contents) {
+  spec is_known = any item in stored.items { item.name == name }
+  claim succeeds
+    == (is_known and every at, item in stored.items {
+      not (item.name == name and item.counter and stored.values[at] != "")
+    })
+
   if not stored.items.any(item => item.name == name) { fail Refusal.unknown(name) }
   for at, item in stored.items {
     if item.name == name and item.counter and stored.has_value(at) { fail Refusal.counter(name) }
   }
+}
+
+// Each item that has a value, and shares a group with a named one, is named too.
+spec fn names_all_relatives(stored: Contents, names: [Text]) -> Bool {
+  groups = catalog.groups(stored.items)
+  every at, item in stored.items {
+    every other_at, other in stored.items {
+      if names.has(item.name) and groups[other_at] == groups[at] and stored.values[other_at] != "" {
+        names.has(other.name)
+      }
+    }
+  }
+}
+
+fn relatives_left_out(stored: Contents, names: [Text]) -> List<Text> {
+  claim result.is_empty() == names_all_relatives(stored, names)
+
+  groups = catalog.groups(stored.items)
+  var named_groups = Set<Size>()
+  for at, item in stored.items {
+    invariant every group: Size {
+      named_groups.has(group)
+        == any done in 0..at { names.has(stored.items[done].name) and groups[done] == group }
+    }
+
+    if names.has(item.name) { named_groups.add(groups[at]) }
+  }
+
+  var left_out = List<Text>()
+  for at, item in stored.items {
+    invariant left_out.is_empty() == every done in 0..at {
+      if named_groups.has(groups[done]) and stored.values[done] != "" {
+        names.has(stored.items[done].name)
+      }
+    }
+
+    if named_groups.has(groups[at]) and stored.has_value(at) and not names.has(item.name) {
+      left_out.push(item.name)
+    }
+  }
+
+  left_out
 }
 
 fn without_values(stored: Contents, names: [Text]) -> Contents {

@@ -13,7 +13,7 @@ fn car(values: [Text], older: [Name] = []) -> Restored {
 }
 
 test "notes come first, and then each named item once, in the list's order" {
-  restored = Restored { ..car(["9", "1", "", ""]), has_broken_write: true, damaged: ["radio"] }
+  restored = Restored { ..car(["", "1", "9", ""]), has_broken_write: true, damaged: ["radio"] }
   expect decide(restored, ["radio", "trip", "radio"]).lines == [
     "note an unfinished or damaged write was passed over",
     "note damaged radio",
@@ -28,10 +28,15 @@ test "items are left as in a new car, whether they were set, older or unset coun
   expect decide(restored, names).contents == Contents.unset(restored.contents.items)
 }
 
-test "a forgotten item's relatives keep their values, times and marks" {
-  older: List<Name> = each([], ["odometer"])
-  expect decide(car(["9", "1", "", "2"], older), ["trip"]).contents
-    == car(["9", "", "", "2"], older).contents
+test "other items, and relatives that are unset, keep their values, times and marks" {
+  older: List<Name> = each([], ["odometer", "hours"])
+  expect decide(car(["", "1", "9", "2"], older), ["trip"]).contents
+    == car(["", "", "9", "2"], older).contents
+}
+
+test "a relative with a value, current or older, can't be left out, even for an unset item" {
+  restored = car(["9", each("1", ""), "", "2"], older: each([], ["odometer"]))
+  expect decide(restored, ["radio", "trip"]) fails LeftOut { names: ["odometer"] }
 }
 
 test "one unknown name, or one counter with a value, refuses the whole request" {

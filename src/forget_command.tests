@@ -37,6 +37,10 @@ fn without_both(before: [Text]) -> List<Text> {
   before[..6] + ["current route unset", "current radio unset"]
 }
 
+fn left_out(names: [Text]) -> List<Text> {
+  names.map(name => "{name} is related and has a value, so it can't be left out")
+}
+
 test "forgotten items are unset, with no copy of their values, and it may be repeated" {
   with_saved_car(() => {
     expected = without_both(report())
@@ -85,14 +89,11 @@ test "nothing is forgotten with an unknown name, or with no names" {
 
 test "the odometer can't be wound back by forgetting it, or the trip that's related to it" {
   with_saved_car(() => {
-    var expected = report()
     expect_failure("forget car route odometer", [
       `"odometer" is a counter with a value, and can't be forgotten`,
     ])
 
-    expected[1] = "current trip unset"
-    expect run_command("forget car trip") == printed(["forgot trip"])
-    expect report() == expected
+    expect_failure("forget car trip", left_out(["odometer"]))
     expect run_command("run car", input: `{"odometer": 48199}`).stdout
       .contains("\nrefused 1 \"odometer\" can't go down\n")
   })
@@ -255,7 +256,27 @@ test "the seat isn't forgotten without the mirrors" {
   with_saved_car(() => {
     expect run_command("run car", input: `{"seat": "low", "mirrors": "down"}`).exit_code == 0
     before = report()
-    _ = run_command("forget car seat")
-    expect report()[4..6] == before[4..6]
+    expect_failure(each("forget car seat", "forget car seat radio"), left_out(["mirrors"]))
+
+    _ = saver_with(`{"seat": "high", "mirrors": "up"}`)
+    power_loss()
+    expect report()[5] == before[5].replace("current", "older")
+    expect_failure("forget car seat radio", left_out(["mirrors"]))
+
+    expect run_command("forget car mirrors seat") == printed(["forgot seat", "forgot mirrors"])
+    expect report() == before[..4] + ["current seat unset", "current mirrors unset"] + before[6..]
+  })
+}
+
+test "each relative with a value is named, even through a chain, and one without is no obstacle" {
+  with_saved_car(() => {
+    expect run_command("run car", input: `{"trip_fuel": 9}`).exit_code == 0
+    expect_failure("forget car trip_fuel", left_out(["odometer", "trip"]))
+    expect_failure("forget car trip trip_fuel", left_out(["odometer"]))
+    expect_failure("forget car trip trip_fuel odometer", [
+      `"odometer" is a counter with a value, and can't be forgotten`,
+    ])
+
+    expect run_command("forget car seat") == printed(["forgot seat"])
   })
 }

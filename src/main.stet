@@ -3,6 +3,7 @@ import cli
 import io
 import ./catalog
 import ./dashboard
+import ./forget
 import ./report
 import ./saver
 import ./store
@@ -60,14 +61,20 @@ fn perform(command: Command) -> u8 {
     :update(folder, items, options) => {
       list = catalog.parse_list(io.read(items.path()))
       update_items(folder.path(), list, options) catch update.Refused(refused) {
-        for line in refused.lines() { io.print_error("dashsave: {line}") }
-        return 1
+        return fail_with(refused.lines())
       }
     }
-    :forget(folder, names) => forget_items(folder.path(), names)
+    :forget(folder, names) => forget_items(folder.path(), names) catch forget.LeftOut(left_out) {
+      return fail_with(left_out.lines())
+    }
   }
 
   0
+}
+
+fn fail_with(messages: [Text]) -> u8 {
+  for message in messages { io.print_error("dashsave: {message}") }
+  1
 }
 
 fn update_items(folder: Path, list: [catalog.Listed], options: UpdateOptions) {
