@@ -1,0 +1,73 @@
+import system { Stdin }
+
+// An input that hands over one piece in each read, as a terminal or a packet socket does.
+shared type Pieces { waiting: Deque<List<u8>> = Deque() }
+
+Pieces is Stdin {
+  fn read(edit self, max_bytes: Int) -> Stdin.read {
+    piece = @waiting.pop_front() else return :closed
+    :ok(piece.first_items(min(max_bytes, 64 << 10)))
+  }
+
+  fn read_into(edit self, edit into: [u8]) -> Stdin.read_into {
+    piece = @waiting.pop_front() else return :closed
+    size = min(piece.size, into.size)
+    for at in 0..size { into[at] = piece[at] }
+    :ok(size)
+  }
+
+  fn open_file(self) -> Stdin.open_file { :stream }
+
+  fn stat_file(self) -> Stdin.stat_file { :stream }
+}
+
+fn Pieces.send(edit self, piece: [u8]) { @waiting.push_back(piece) }
+
+with Stdin = Pieces {}
+
+// Pads a reading to a line of at least `size` bytes.
+fn reading(number: Int, size: Size) -> Text { "\{\"odometer\": {number}}\n".pad_start(size) }
+
+// Empties the inbox as a saver does, and returns the readings and how the input ended.
+fn receive_all() -> (List<Int>, Ending?) {
+  var readings = List<Int>(), ending: Ending? = none
+  _ = tasks.all(
+    () => while ending is none {
+      wait(Clock.monotonic() + 1s)
+      input = collect_input()
+      for line in input.lines {
+        readings.push(if line is :members([member]) { member.value.to_int() else -1 } else { -1 })
+      }
+
+      ending = input.ending
+    },
+    read_lines,
+  )
+
+  (readings, ending)
+}
+
+type PieceBytes = Int where 1 <= it <= 64 << 10
+type PieceCount = Int where 0 <= it <= 300
+type LineBytes = Int where 20 <= it <= 5000
+
+test "a stop takes in each waiting line of the first 1 MB, however the input divides them" (
+  piece_bytes: PieceBytes,
+  piece_count: PieceCount,
+  line_bytes: LineBytes,
+) {
+  count = min(piece_bytes * piece_count, 1 << 20) / line_bytes
+  text = List.filled_by(count, at => reading(at, line_bytes)).join("")
+  for piece in text.bytes.chunks(piece_bytes) { Stdin.send(piece) }
+  Inbox.request_stop()
+  (readings, ending) = receive_all()
+  expect readings.size == count
+  expect readings == List.filled_by(count, at => at) and ending == :stopped
+}
+
+test "an input that's never empty can't put off a stop" {
+  for number in 0..2000 { Stdin.send(reading(number, 1024)) }
+  Inbox.request_stop()
+  (readings, ending) = receive_all()
+  expect readings.size == 1024 and ending == :stopped
+}
