@@ -33,6 +33,7 @@
     earlier one, and no power cut brings one back.
 14. Wherever the power is cut during a `forget`, the next start has the whole state from before it
     or the whole state from after it.
+15. A stop that exits with 0 has saved every valid waiting line, up to 1 MB, from any kind of input.
 
 Beyond rules 2 and 9, a disk that spoils synced data is outside these promises. Damage to the latest
 save alone looks like a torn write, so the save before it is restored, with a `note` line in the
@@ -82,8 +83,6 @@ report, even if its odometer is lower.
 - Saving goes on while a line is read and parsed. Its changes, and those of later lines, count from
   when that's done.
 - A stop during a warning keeps to the plan, and saves the rest only once the power is back.
-- A stop signal first takes in the input that's waiting, up to 1 MB, which is the most that a pipe
-  holds. Lines that are sent after it may be left.
 - A folder's items are set by `init`, which never replaces a state, and changed only by `update`. A
   missing state is an error, and not a new car.
 - If a value that both the latest save and the one before it use is damaged, every item of its group

@@ -50,6 +50,9 @@ new values, which all change at one moment. While the power is steady, it saves 
 | SIGUSR1 | The power is back. Save the rest, and carry on |
 | SIGTERM, SIGINT, SIGHUP or the end of the input | Save everything, and exit |
 
+A stop signal first takes in the input that's waiting, up to 1 MB. Lines that are sent after it may
+be left, so a dashboard that keeps sending can't prevent the stop.
+
 | It prints | Meaning |
 |-|-|
 | `note an unfinished or damaged write was passed over` | One of the last two saves isn't whole, so the other is restored |
@@ -211,8 +214,8 @@ Proved:
   if it has one.
 
 Reading the input, parsing a line's JSON and matching its names to items are only tested. So are the
-names and numbers after `saved` and `acknowledged`, and the report's times and its `unset`. Taking in
-the waiting lines at a stop isn't proved, and REVIEWS.md has a case where some are lost.
+names and numbers after `saved` and `acknowledged`, and the report's times and its `unset`. So is
+taking in the waiting lines at a stop.
 
 ### The order of saves
 Saving goes in *rounds*, in which each group has a *turn* of up to three tries. The *schedule* picks
@@ -298,8 +301,8 @@ simulated machine, with kills, power cuts and failing syncs.
 - src/forget_command.tests puts `forget` through the same faults and other commands, and searches
   every file for the forgotten values after a cut.
 - src/links.tests races a saver with commands that reach its state by other paths.
-- The scripts in test/ try the built program with real signals, pipes and locks, a long line, a
-  stalled reader, and kills during `update` and `forget`. No real power was cut.
+- The scripts in test/ try the built program with real signals, pipes, terminals, sockets and locks,
+  a long line, a stalled reader, and kills during `update` and `forget`. No real power was cut.
 
 The checksums are checked at every start. Before each save, the saver checks that the file still has
 its last index, and that the next one fits its place.

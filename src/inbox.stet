@@ -16,10 +16,12 @@ const max_bytes = 16 << 20
 
 const long_line_bytes = 4096
 
-// After a stop signal, these reads of 64 KB empty the largest pipe. They're counted, so that a
-// dashboard that goes on sending can't put off the stop.
-const last_reads = 16
-const last_read_wait = 10ms
+// After a stop signal, it reads enough to empty the largest pipe, and waits a few times for input
+// that's still on its way. Both are limited, so that a dashboard that goes on sending, quickly or
+// slowly, can't put off the stop.
+const last_bytes = 1 << 20
+const last_waits = 16
+const last_wait = 10ms
 
 const activity = tasks.Notify.new()
 
@@ -88,9 +90,9 @@ fn Arrivals.is_stopping(self) -> Bool { @has_stop_signal }
 pub fn read_lines() {
   claim never uses Log  // It would stop every task while standard error is full.
 
-  var lines = streams.LineReader.new(system.no_limit), reads_left = last_reads
+  var lines = streams.LineReader.new(system.no_limit), feed = Feed {}
   {
-    while lines.next(() => next_chunk(edit reads_left)) {
+    while lines.next(() => feed.next_chunk()) {
       if not activity.wait_until(() => Inbox.has_room()) { return }
       line = parse(lines.line()) else return
       Inbox.add_line(line, lines.line().size)
@@ -111,8 +113,11 @@ fn parse(text: [u8]) -> Frozen<Line>? {
   cores.compute(() => Frozen.of(dashboard.parse(text)))
 }
 
+// Standard input, with what's left of a stop's limits.
+type Feed { bytes_left: Int = last_bytes, waits_left: Int = last_waits }
+
 // A stop signal can overtake lines that were sent before it, so it ends the input only after them.
-fn next_chunk(edit reads_left: Int) -> List<u8>? {
+fn Feed.next_chunk(edit self) -> List<u8>? {
   if not Inbox.is_stopping() {
     {
       return tasks.cancel_when(io.read_stdin_chunk, () => {
@@ -121,9 +126,22 @@ fn next_chunk(edit reads_left: Int) -> List<u8>? {
     } catch io.Error { reason: :canceled, .. } {}
   }
 
-  if reads_left == 0 { return none }
-  reads_left -= 1
-  tasks.limit_waits(last_read_wait, io.read_stdin_chunk) catch io.Error { reason: :busy, .. } {
+  if @bytes_left <= 0 { return none }
+  var chunk = read_within(0s)
+  if chunk is none and @waits_left > 0 {
+    @waits_left -= 1
+    chunk = read_within(last_wait)
+  }
+
+  if chunk is some(bytes) { @bytes_left -= bytes.size }
+  chunk
+}
+
+// Unlike a deadline, which may pass before the read begins, this always gets what's already there.
+fn read_within(limit: Duration) -> List<u8>? {
+  tasks.cancel_when(io.read_stdin_chunk, () => {
+    _ = tasks.sleep(limit)
+  }) catch io.Error { reason: :canceled, .. } {
     none
   }
 }

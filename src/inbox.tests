@@ -1,3 +1,4 @@
+import sim
 import system { Stdin }
 
 // An input that hands over one piece in each read, as a terminal or a packet socket does.
@@ -30,6 +31,8 @@ fn reading(number: Int, size: Size) -> Text { "\{\"odometer\": {number}}\n".pad_
 
 // Empties the inbox as a saver does, and returns the readings and how the input ended.
 fn receive_all() -> (List<Int>, Ending?) {
+  // Input that's waiting is read at once. A late read is just like input that hadn't been sent.
+  sim.set_max_delay(0ms)
   var readings = List<Int>(), ending: Ending? = none
   _ = tasks.all(
     () => while ending is none {
