@@ -83,6 +83,25 @@ def sending_does_not_prevent_a_stop(kind):
         assert saver.poll() == 0, kind
 
 
+def route(letters):
+    return b'{"route": "%s"}\n' % (b"x" * letters)
+
+
+def long_packet_is_saved(kind):
+    with new_car(kind) as (saver, dashboard):
+        for line in route(70_000), reading(2), b'{"radio": 1}\n':
+            dashboard.write(line)
+        dashboard.close()
+        if kind == "datagrams":  # Their receiver doesn't see a close.
+            saver.terminate()
+        output, _ = saver.communicate(timeout=30)
+        assert saver.returncode == 0 and b"refused" not in output, (kind, output)
+    assert current_values() == {"odometer": "2", "route": f'"{"x" * 70_000}"', "radio": "1"}
+
+
+for kind in SOCKETS:
+    long_packet_is_saved(kind)
+
 for kind in KINDS:
     for stop in signal.SIGTERM, signal.SIGINT, signal.SIGHUP:
         stop_saves_waiting_lines(kind, stop)
