@@ -74,3 +74,21 @@ test "an input that's never empty can't put off a stop" {
   (readings, ending) = receive_all()
   expect readings.size == 1024 and ending == :stopped
 }
+
+// A packet's size is within a byte of a power of two, where a buffer is likely to end.
+type Doublings = Int where 0 <= it <= 20
+type Slack = Int where -1 <= it <= 1
+type Packets = List<(Doublings, Slack)> where it.size <= 5
+
+test "each packet's line arrives whole, or else the input fails there" (packets: Packets) {
+  sizes = packets.map(((doublings, slack)) => Size((1 << doublings) + slack))
+  for at, size in sizes { Stdin.send(reading(at, size)) }
+  (readings, ending) = receive_all()
+  too_large = sizes.find_where(size => size >= 1 << 20)
+  expect readings == List.filled_by(too_large else sizes.size, at => at)
+  if too_large is none {
+    expect ending == :stopped
+  } else {
+    expect ending is some(:input_failed(io.Error { reason: :too_large, .. }))
+  }
+}
