@@ -69,6 +69,12 @@ be left, so a dashboard that keeps sending can't prevent the stop.
 It exits with 1 after an error or if a change couldn't be saved, and with 2 for a wrong command line.
 If all is saved but its reader has stalled partway through the output, it exits with 101.
 
+| The input may be | Its limits |
+|-|-|
+| A pipe, a file or a stream socket | A line may have any length |
+| A SOCK_SEQPACKET or datagram socket | Each packet must be under 1 MB (1,048,576 bytes), so send a longer line in several. After a larger one, the saver saves the lines before it, says that the input is too large, and exits with 1. A line still needs its newline, and an empty packet ends the input |
+| A terminal | Unless it's in raw mode, Linux cuts a line to 4,095 bytes, and discards the waiting ones at a Ctrl-C. Closing it discards them too, and is an error in the input |
+
 ## Changing the items
 `update FOLDER ITEMS` gives a state a whole new list, while no saver is running. For the car above:
 

@@ -4,10 +4,12 @@
 import server/scenarios {
   HostProcess, kill, main_host, power_loss, run_command, set_disk_fault, start_command, wait,
 }
+import ./fixtures
 import ./main
 import ./timings { piece_bytes }
+import ./source { InputKind }
 
-with scenarios
+with scenarios, InputKind = fixtures.Pipe {}
 
 // The essential items are the least important, so that importance alone gives the wrong order.
 const items = `

@@ -2,6 +2,7 @@ import format { Flat }
 import ./catalog { Item, Listed, Name }
 import ./dashboard { Change, Dashboard }
 import ./image { Contents, Index }
+import ./source { InputKind }
 
 pub const example_items: [u8] = embed "../example/items.json"
 
@@ -33,4 +34,11 @@ pub fn stored_as(list: [Listed], values: [Text], older: [Name] = []) -> Contents
   }
 
   Contents { items, entries: index.after([], marks, Moment.epoch()).entries, values }
+}
+
+// A simulated machine's input can't be opened as a stream, so it would be taken for packets.
+pub data Pipe {}
+
+pub Pipe is InputKind {
+  fn has_packets(self) -> Bool { false }
 }

@@ -6,8 +6,9 @@ import server/scenarios {
 import ./commands { damage, expect_failure, leave_free, printed, report, saver_with }
 import ./fixtures { example_items }
 import ./main
+import ./source { InputKind }
 
-with scenarios
+with scenarios, InputKind = fixtures.Pipe {}
 
 const first_trip = `{"odometer": 48200, "trip": 123, "fault_codes": ["P0420"], `
 const comforts = `"seat": "low", "route": "12 Home Street", "radio": "Jazz FM"}`

@@ -7,6 +7,7 @@ import system
 import tasks
 import unix
 import ./dashboard { Line }
+import ./source { Source }
 
 pub const signal_kinds: List<unix.SignalKind> = [:pwr, :usr1, :term, :int, :hup]
 
@@ -90,7 +91,7 @@ fn Arrivals.is_stopping(self) -> Bool { @has_stop_signal }
 pub fn read_lines() {
   claim never uses Log  // It would stop every task while standard error is full.
 
-  var lines = streams.LineReader.new(system.no_limit), feed = Feed {}
+  var lines = streams.LineReader.new(system.no_limit), feed = Feed { source: Source.new() }
   {
     while lines.next(() => feed.next_chunk()) {
       if not activity.wait_until(() => Inbox.has_room()) { return }
@@ -114,23 +115,24 @@ fn parse(text: [u8]) -> Frozen<Line>? {
 }
 
 // Standard input, with what's left of a stop's limits.
-type Feed { bytes_left: Int = last_bytes, waits_left: Int = last_waits }
+type Feed { source: Source, bytes_left: Int = last_bytes, waits_left: Int = last_waits }
 
 // A stop signal can overtake lines that were sent before it, so it ends the input only after them.
 fn Feed.next_chunk(edit self) -> List<u8>? {
   if not Inbox.is_stopping() {
     {
-      return tasks.cancel_when(io.read_stdin_chunk, () => {
-        _ = activity.wait_until(() => Inbox.is_stopping())
-      })
+      return tasks.cancel_when(
+        () => @source.read(),
+        () => { _ = activity.wait_until(() => Inbox.is_stopping()) },
+      )
     } catch io.Error { reason: :canceled, .. } {}
   }
 
   if @bytes_left <= 0 { return none }
-  var chunk = read_within(0s)
+  var chunk = @read_within(0s)
   if chunk is none and @waits_left > 0 {
     @waits_left -= 1
-    chunk = read_within(last_wait)
+    chunk = @read_within(last_wait)
   }
 
   if chunk is some(bytes) { @bytes_left -= bytes.size }
@@ -138,10 +140,11 @@ fn Feed.next_chunk(edit self) -> List<u8>? {
 }
 
 // Unlike a deadline, which may pass before the read begins, this always gets what's already there.
-fn read_within(limit: Duration) -> List<u8>? {
-  tasks.cancel_when(io.read_stdin_chunk, () => {
-    _ = tasks.sleep(limit)
-  }) catch io.Error { reason: :canceled, .. } {
+fn Feed.read_within(edit self, limit: Duration) -> List<u8>? {
+  tasks.cancel_when(
+    () => @source.read(),
+    () => { _ = tasks.sleep(limit) },
+  ) catch io.Error { reason: :canceled, .. } {
     none
   }
 }

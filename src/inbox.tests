@@ -1,5 +1,7 @@
 import sim
 import system { Stdin }
+import ./fixtures { Pipe }
+import ./source { InputKind }
 
 // An input that hands over one piece in each read, as a terminal or a packet socket does.
 shared type Pieces { waiting: Deque<List<u8>> = Deque() }
@@ -24,7 +26,9 @@ Pieces is Stdin {
 
 fn Pieces.send(edit self, piece: [u8]) { @waiting.push_back(piece) }
 
-with Stdin = Pieces {}
+with Stdin = Pieces {}, InputKind = Pipe {}
+
+fn make_it_a_packet_socket() { InputKind.has_packets.answer_next(true) }
 
 // Pads a reading to a line of at least `size` bytes.
 fn reading(number: Int, size: Size) -> Text { "\{\"odometer\": {number}}\n".pad_start(size) }
@@ -59,6 +63,7 @@ test "a stop takes in each waiting line of the first 1 MB, however the input div
   piece_count: PieceCount,
   line_bytes: LineBytes,
 ) {
+  if each(false, true) { make_it_a_packet_socket() }
   count = min(piece_bytes * piece_count, 1 << 20) / line_bytes
   text = List.filled_by(count, at => reading(at, line_bytes)).join("")
   for piece in text.bytes.chunks(piece_bytes) { Stdin.send(piece) }
@@ -81,6 +86,7 @@ type Slack = Int where -1 <= it <= 1
 type Packets = List<(Doublings, Slack)> where it.size <= 5
 
 test "each packet's line arrives whole, or else the input fails there" (packets: Packets) {
+  make_it_a_packet_socket()
   sizes = packets.map(((doublings, slack)) => Size((1 << doublings) + slack))
   for at, size in sizes { Stdin.send(reading(at, size)) }
   (readings, ending) = receive_all()

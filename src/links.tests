@@ -7,8 +7,9 @@ import server/scenarios {
 import ./commands { expect_failure }
 import ./fixtures { example_items }
 import ./main
+import ./source { InputKind }
 
-with scenarios
+with scenarios, InputKind = fixtures.Pipe {}
 
 fn with_state_in(folder: Str, scene: fn()) {
   run_as_written()  // With a damaged line, there would be no reading to look for.

@@ -5,8 +5,9 @@ import server/scenarios {
 }
 import unix
 import ./fixtures { example_items }
+import ./source { InputKind }
 
-with scenarios
+with scenarios, InputKind = fixtures.Pipe {}
 
 // Runs a scene on a machine whose folder `car` has a new state for the example's items.
 fn with_car(scene: fn()) { with_items(example_items, scene) }

@@ -3,9 +3,11 @@
 import server/scenarios {
   HostProcess, kill, power_loss, run_command, set_disk_fault, start_command, wait,
 }
+import ./fixtures
 import ./main
+import ./source { InputKind }
 
-with scenarios
+with scenarios, InputKind = fixtures.Pipe {}
 
 const items = `
   [

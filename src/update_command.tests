@@ -8,8 +8,9 @@ import ./catalog { Capacity, Listed, Name }
 import ./commands { damage, expect_failure, leave_free, printed, report, saver_with }
 import ./fixtures { example_items, listed }
 import ./main
+import ./source { InputKind }
 
-with scenarios
+with scenarios, InputKind = fixtures.Pipe {}
 
 const first_trip = `{"odometer": 48200, "trip": 123, "trip_fuel": 9, `
 const comforts = `"seat": "low", "mirrors": "wide", "radio": "Jazz FM"}`

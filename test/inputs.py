@@ -1,6 +1,6 @@
 #!/usr/bin/env python3
 # Tries the built program, $PROGRAM, with each kind of input that Linux has.
-import contextlib, os, pty, shutil, signal, socket, subprocess, time
+import contextlib, errno, os, pty, shutil, signal, socket, subprocess, time
 
 PROGRAM = os.environ["PROGRAM"]
 SOCKETS = {
@@ -25,6 +25,7 @@ def connect(kind):
     if kind == "terminal":
         return pty.openpty()
     ours, theirs = socket.socketpair(type=SOCKETS[kind])
+    ours.setsockopt(socket.SOL_SOCKET, socket.SO_SNDBUF, 2 << 20)
     return ours.detach(), theirs.detach()
 
 
@@ -99,8 +100,25 @@ def long_packet_is_saved(kind):
     assert current_values() == {"odometer": "2", "route": f'"{"x" * 70_000}"', "radio": "1"}
 
 
+def packet_of_1mb_is_an_error(kind):
+    most_letters = (1 << 20) - 1 - len(route(0))
+    with new_car(kind) as (saver, dashboard):
+        try:
+            dashboard.write(route(most_letters))
+            dashboard.write(route(most_letters + 1))
+        except OSError as error:
+            assert error.errno == errno.EMSGSIZE
+            return print("this machine's net.core.wmem_max allows no packet of 1 MB")
+        _, errors = saver.communicate(timeout=30)
+        assert saver.returncode == 1 and b"too large" in errors, (kind, errors)
+    assert current_values()["route"] == f'"{"x" * most_letters}"'
+
+
 for kind in SOCKETS:
     long_packet_is_saved(kind)
+
+for kind in "packets", "datagrams":
+    packet_of_1mb_is_an_error(kind)
 
 for kind in KINDS:
     for stop in signal.SIGTERM, signal.SIGINT, signal.SIGHUP:
