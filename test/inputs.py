@@ -114,6 +114,18 @@ def packet_of_1mb_is_an_error(kind):
     assert current_values()["route"] == f'"{"x" * most_letters}"'
 
 
+def hangup_is_no_loss():
+    with new_car("terminal") as (saver, dashboard):
+        dashboard.write(reading(5))
+        await_line(saver, b"acknowledged 1\n")
+        dashboard.close()
+        output, errors = saver.communicate(timeout=30)
+    assert saver.returncode == 1 and b"saved odometer=5 " in output, output
+    assert errors.startswith(b'dashsave: "standard input": ') and errors.count(b"\n") == 1, errors
+
+
+hangup_is_no_loss()
+
 for kind in SOCKETS:
     long_packet_is_saved(kind)
 
