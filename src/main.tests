@@ -368,6 +368,37 @@ test "input that can't be read is an error, though what came before it is saved"
   })
 }
 
+type RunEnd = end_of_input | stop_signal | input_error
+
+test "however a run ends, it reports just the failures that happened" {
+  run_as_written()  // With a damaged line, there would be no change to lose.
+  with_car(() => {
+    (end, does_disk_fail) = (each(RunEnd.all), each(false, true))
+    saver = saver_with(`{"odometer": 5}`)
+    if does_disk_fail { set_disk_fault(:error) }
+    if each(false, true) { saver.signal(:pwr) }
+    match end {
+      :end_of_input => saver.close_input()
+      :stop_signal => saver.signal(:hup)
+      :input_error => {
+        Stdin.read.answer_next(:failed(:denied))
+        saver.type_text("\{}\n")
+      }
+    }
+
+    var errors = ""
+    if end is :input_error {
+      errors.add("dashsave: \"standard input\": access is denied\n")
+    }
+
+    if does_disk_fail { errors.add("dashsave: some changes weren't saved\n") }
+    expect saver.wait_for_exit(10s) == if errors == "" { 0 } else { 1 }
+    expect saver.stderr() == errors
+    expect saver.stdout().contains("saved odometer=5 ") == not does_disk_fail
+    set_disk_fault(:ok)
+  })
+}
+
 test "a request to stop saves everything, even during a warning" {
   with_car(() => {
     saver = busy_saver()
