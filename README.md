@@ -67,6 +67,7 @@ be left, so a dashboard that keeps sending can't prevent the stop.
 | `power returned`, `power outlasted the warning` | The warning is over |
 
 It exits with 1 after an error or if a change couldn't be saved, and with 2 for a wrong command line.
+After an error in the input, it first saves the lines that it has read.
 If all is saved but its reader has stalled partway through the output, it exits with 101.
 
 | The input may be | Its limits |

@@ -52,8 +52,9 @@ claim never uses saver.Saver.save except [saver.Saver.work]
 fn perform(command: Command) -> u8 {
   match command {
     :init(folder, items) => store.create(folder.path(), catalog.parse(io.read(items.path())))
-    :run(folder, settings) => if not saver.run(folder.path(), settings.window, settings.interval) {
-      return io.report(1, "dashsave: some changes weren't saved")
+    :run(folder, settings) => {
+      failures = saver.run(folder.path(), settings.window, settings.interval)
+      if not failures.is_empty() { return fail_with(failures) }
     }
     :report(folder) => for line in report.lines(store.inspect(folder.path())) {
       Console.print(line)

@@ -32,8 +32,8 @@ type Saver {
       and (entry.is_older or not cell.is_lost)
   }
 
-// Runs until it's told to stop. Returns whether all of the input was read and saved.
-pub fn run(folder: Path, window: Duration, interval: Duration) -> Bool {
+// Runs until it's told to stop. Returns a message for each thing that went wrong.
+pub fn run(folder: Path, window: Duration, interval: Duration) -> List<Text> {
   sockets.receive_signals(
     inbox.signal_kinds,
     signals => tasks.cancel_when(
@@ -41,8 +41,7 @@ pub fn run(folder: Path, window: Duration, interval: Duration) -> Bool {
         var saver = Saver.start(folder, window, interval)
         saver.work()
         outbox.flush()
-        if saver.intake.ending is some(:input_failed(e)) { Log.line("dashsave: {e}") }
-        saver.intake.ending == :stopped and saver.is_all_saved()
+        saver.failures()
       },
       () => {
         _ = tasks.all(() => inbox.listen(signals), inbox.read_lines, outbox.print_lines)
@@ -149,6 +148,13 @@ fn Saver.is_all_saved(self) -> Bool {
   claim if result { is_report_true(self) }
 
   not @board.changed().has(true) and @is_marked()
+}
+
+fn Saver.failures(self) -> List<Text> {
+  var messages = List<Text>()
+  if @intake.ending is some(:input_failed(e)) { messages.push("{e}") }
+  if not @is_all_saved() { messages.push("some changes weren't saved") }
+  messages
 }
 
 fn Intake.take_input(edit self, edit board: Dashboard, edit turns: Schedule) {
