@@ -955,3 +955,46 @@ test "a bad byte in the odometer's group or the list of items is an error, and c
     expect read_file_bytes("car/state") == damaged
   })
 }
+
+// Starts a saver whose three small trial writes, and then its three large ones, are held up.
+fn saver_after_trials(small_delay: Duration, large_delay: Duration) -> HostProcess {
+  set_disk_fault(:slow(small_delay), optional: true)
+  saver = start_command("run car --interval 300ms")
+  watch_until(() => Disk.sync_yielding.calls.count(call => not call.args.whole) >= 3)
+  set_disk_fault(:slow(large_delay), optional: true)
+  watch_for(saver, "ready\n")
+  saver
+}
+
+fn save_twenty_readings(saver: HostProcess) {
+  for reading in 1..=20 {
+    saver.type_text("\{\"odometer\": {reading}}\n")
+    await_output(saver, "saved odometer={reading} ")
+  }
+}
+
+// Warns as soon as a route is acknowledged, and returns what's printed within the window.
+fn warning_with_route(saver: HostProcess, letters: Int) -> Text {
+  saver.type_text("\{\"route\": \"{"x".repeat(letters)}\"}\n")
+  watch_for(saver, "acknowledged 21\n")
+  saver.signal(:pwr)
+  wait(200ms)
+  power_loss()
+  story(saver).cut_text("warning\n").1 else panic("it was warned")
+}
+
+test "slow trial writes don't cost the route twenty saves later, but a disk that stays slow does" {
+  run_as_written()  // With a damaged line, there would be no save to wait for.
+  with_car(() => {
+    stays_slow = each(false, true)
+    saver = saver_after_trials(if stays_slow { 60ms } else { 0s }, 60ms)
+    if not stays_slow { set_disk_fault(:ok) }
+    save_twenty_readings(saver)
+    expect warning_with_route(saver, 1_000_000)
+      == if stays_slow {
+        "skip route\nfinished without route"
+      } else {
+        "plan route\nsaved route\nfinished"
+      }
+  })
+}
