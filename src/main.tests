@@ -998,3 +998,14 @@ test "slow trial writes don't cost the route twenty saves later, but a disk that
       }
   })
 }
+
+test "however slow the trial writes were, a route that fits is saved twenty saves later" {
+  run_as_written()
+  with_car(() => {
+    saver = saver_after_trials(each(0s, 60ms, 1s), each(0s, 60ms, 500ms))
+    set_disk_fault(:ok)
+    save_twenty_readings(saver)
+    letters = each(1, 100_000, 1_999_998)
+    expect warning_with_route(saver, letters) == "plan route\nsaved route\nfinished"
+  })
+}
