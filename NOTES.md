@@ -55,8 +55,9 @@ report, even if its odometer is lower.
   the time left, those that hold only essential items have theirs first. None is skipped.
 - Importance is a rank. Several lesser items never push out a more important one that fits.
 - A group ranks as its highest changed item. Of two that rank alike, the quicker goes first.
-- An estimate comes from the median of the last five small saves and of the last five large ones,
-  plus a quarter. It leaves out planning, and copying a large value, which can hold up a warning by
+- An estimate comes from the median of the last five small writes and of the last five large ones,
+  plus a quarter. From the twentieth save on, it's the lower of that with the trial writes and
+  without them. It leaves out planning, and copying a large value, which can hold up a warning by
   1 ms for each MB.
 - Each save writes about 20 bytes of index for every item, changed or not.
 - An item that goes back to its saved value is unchanged. Values are compared as JSON text.

@@ -76,6 +76,14 @@ If all is saved but its reader has stalled partway through the output, it exits 
 | A SOCK_SEQPACKET or datagram socket | Each packet must be under 1 MB (1,048,576 bytes), so send a longer line in several. After a larger one, the saver saves the lines before it, says that the input is too large, and exits with 1. A line still needs its newline, and an empty packet ends the input |
 | A terminal | Unless it's in raw mode, Linux cuts a line to 4,095 bytes, and discards the waiting ones at a Ctrl-C. Closing it discards them too, and is an error in the input |
 
+**After twenty saves, the start's trial writes no longer raise an estimate.** Marking an item as
+changed counts as a save. Nothing extra is written for this, so it has limits:
+- Until the twentieth save, however long that takes, a slow start can still cost a large item.
+- From then until the first large save, of 32 KB or more, a large item's estimate covers only its
+  syncs. On a disk that's slow at large writes, a warning may then begin one that doesn't fit, and
+  lose the optional items behind it.
+- The timings of real large saves don't lapse. Only later large saves replace them.
+
 ## Changing the items
 `update FOLDER ITEMS` gives a state a whole new list, while no saver is running. For the car above:
 
@@ -243,7 +251,8 @@ Proved:
   group's estimate is more than the time that's left.
 - In a plan, a group is essential if one of its changed items is. Its importance is that of its
   highest changed item, and its cost is the estimate for its changed bytes. An estimate comes from
-  the medians of the recorded timings, plus a quarter.
+  the medians of the recorded timings, plus a quarter. After twenty timed saves, it's no higher than
+  it would be without the trial writes.
 - Given each group's rank and estimate, a plan puts essential groups first, in the order of their
   last turns. Of those that have had none, the ones with no optional change lead if they don't all
   fit. Otherwise it goes by importance.

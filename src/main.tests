@@ -958,8 +958,9 @@ test "a bad byte in the odometer's group or the list of items is an error, and c
 
 // Starts a saver whose three small trial writes, and then its three large ones, are held up.
 fn saver_after_trials(small_delay: Duration, large_delay: Duration) -> HostProcess {
-  set_disk_fault(:slow(small_delay), optional: true)
   saver = start_command("run car --interval 300ms")
+  await_syncs(2)  // for the state's new copy
+  set_disk_fault(:slow(small_delay), optional: true)
   watch_until(() => Disk.sync_yielding.calls.count(call => not call.args.whole) >= 3)
   set_disk_fault(:slow(large_delay), optional: true)
   watch_for(saver, "ready\n")

@@ -180,6 +180,7 @@ fn Store.probe(edit self) {
   }
 
   claim never uses files except [io.File.write_at, Disk.sync_yielding]
+  claim never uses Timings.record
 
   largest = @layout.values.find_max_by(pair => pair.side_bytes) else return
   pair = @layout.values[largest]
@@ -189,7 +190,7 @@ fn Store.probe(edit self) {
       began = Clock.monotonic()
       @file.write_at(pair.offset(@index.entries[largest].spare_side()), filler)
       sync_data(@file)
-      @timings.record(size, Clock.monotonic() - began)
+      @timings.record_trial(size, Clock.monotonic() - began)
     }
   }
 }
