@@ -1,13 +1,10 @@
 # Notes
 
 ## Open questions about the spec
-- **May the odometer be forgotten?** The ticket makes no exception for it, but an unset odometer
-  counts from 0 again, which breaks rule 1. So `forget` refuses it once it has a value. That goes for
-  every counter, as in an update, since a counter can't go down and an odometer may have any name.
-- **Does rule 13 cover files that someone else put in the folder?** `forget` never removes or changes
-  those. It's refused while one is a backup of the state, or can't be read to find out. But it
-  doesn't look in subfolders, or search other files, such as a saved report or an archive, since it
-  doesn't know every earlier value.
+- **Should packet sockets be refused altogether?** It's taken that they shouldn't, since a packet
+  under 1 MB can be read whole. A larger one can't, so it ends the run with an error.
+- **Should the timings of real large saves lapse too?** It's taken that only the trial writes' do.
+  So a route that's saved slowly can get a later one skipped, until quicker large saves outweigh it.
 
 ## Rules that must always hold
 1. My odometer never comes back lower than the last value that was confirmed as saved, by whatever
@@ -29,8 +26,8 @@
 11. No update, or series of updates, lowers or unsets my odometer. Without `--allow-loss`, none
     loses any value.
 12. An update never makes an older item current, and rule 2 holds of its new relations.
-13. Once `forgot NAME` is printed, no file in the folder has a copy of that item's last value or any
-    earlier one, and no power cut brings one back.
+13. Once `forgot NAME` is printed, none of the program's own files has a copy of that item's last
+    value or any earlier one, and no power cut brings one back.
 14. Wherever the power is cut during a `forget`, the next start has the whole state from before it
     or the whole state from after it.
 15. A stop that exits with 0 has saved every valid waiting line, up to 1 MB, from any kind of input.
@@ -123,3 +120,5 @@ report, even if its odometer is lower.
   even if the named items are already unset. One that has none keeps its mark.
 - A `forget` writes a whole new file even if its items are already unset, so that too fails on a
   full disk. It has removed any hidden copies by then, to free their space.
+- A `forget` never removes or changes other people's files. It's refused while one in the folder is
+  a backup of the state, or can't be read to find out.

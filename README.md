@@ -120,6 +120,9 @@ and leaves the state as it was. A power cut leaves the whole old state or the wh
 update can safely be repeated. `--dry-run` decides and prints the same, without `updated`, and
 changes nothing.
 
+**An update may have been carried out though it fails,** if only its last sync or its output failed.
+After such a failure, run the command again.
+
 **An update needs as much free space as the new state file takes,** worked out as under Items. That's
 76 KB for example/new_items.json. The next start needs that much too, so if the file grows, have
 twice the new size less the old size free. `--dry-run` needs none. An update needs memory of about
@@ -140,7 +143,8 @@ or earlier values, and any hidden copy that a cut or a kill left in the folder i
 
 **It doesn't scrub the disk's freed blocks,** so someone who reads the raw disk may still find the
 values. Nor does it remove copies that you made yourself. It refuses while a backup of the state
-file is in the folder, but doesn't notice a saved report, an archive or anything in a subfolder.
+file is in the folder, but doesn't notice a saved report, an archive or anything in a subfolder. A
+linked or damaged backup may go unnoticed too.
 
 **Related items are forgotten together.** A request is refused if it leaves out a relative that has
 a value, current or older, even through a chain. Each such relative is named:
@@ -154,7 +158,8 @@ a value, current or older, even through a chain. Each such relative is named:
 After such a refusal, an unknown name, a full disk or anything that would fail a report, it says why
 on standard error, exits with 1 and forgets nothing. With no names, it exits with 2. A power cut
 leaves the whole old state or the whole new one, and the command can safely be repeated. It needs as
-much free space and memory as a start.
+much free space and memory as a start. Like an update, it may have been carried out though its last
+sync or its output failed.
 
 ## How it works
 - **One file of fixed size has two places for each item** (src/image.stet). A save writes the changed

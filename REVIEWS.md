@@ -1,4 +1,6 @@
 # Reviews
+All four bugs below have since been fixed, and so has gap 8. Gap 14 is gone, since a linked state is
+now refused. The owner has left the other gaps as they are, and README.md now mentions 2 and 6.
 
 ## 2027-01-08, at a35af2b
 One bug was found. These were tried on the built program, and were right but for what's below:
