@@ -1,11 +1,5 @@
 # Notes
 
-## Open questions about the spec
-- **Should packet sockets be refused altogether?** It's taken that they shouldn't, since a packet
-  under 1 MB can be read whole. A larger one can't, so it ends the run with an error.
-- **Should the timings of real large saves lapse too?** It's taken that only the trial writes' do.
-  So a route that's saved slowly can get a later one skipped, until quicker large saves outweigh it.
-
 ## Rules that must always hold
 1. My odometer never comes back lower than the last value that was confirmed as saved, by whatever
    path a command reaches the state.
