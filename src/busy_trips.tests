@@ -4,8 +4,8 @@
 import server/scenarios {
   HostProcess, kill, main_host, power_loss, run_command, set_disk_fault, start_command, wait,
 }
+import ./commands { with_items }
 import ./fixtures
-import ./main
 import ./timings { piece_bytes }
 import ./source { InputKind }
 
@@ -288,19 +288,12 @@ fn Trip.story(self) -> Text {
   @saver.stdout().cut_text("ready\n").1 else panic("it was awaited")
 }
 
-fn with_car(scene: fn()) {
-  scenarios.run(main.main, autostart: false, files: [("items.json", items)], () => {
-    expect run_command("init car items.json").exit_code == 0
-    scene()
-  })
-}
-
 test "every save and every restart keeps the rules, through any two trips" (
   trips: [(Events, Ending); 2],
   saves_often: Bool,
 ) {
   set_time_limit(120s)
-  with_car(() => {
+  with_items(items, () => {
     for (events, ending) in trips {
       var trip = Trip.start(if saves_often { 50ms } else { 1h })
       for (event, pause) in events {
@@ -316,7 +309,7 @@ test "every save and every restart keeps the rules, through any two trips" (
 // A drawn trip needn't have all of these, so this one makes sure of them.
 test "the rules hold wherever a trip is cut whose route gives way, and is then saved in pieces" {
   run_as_written()  // The shorter scenes in main.tests try this code with damaged input.
-  with_car(() => {
+  with_items(items, () => {
     var trip = Trip.start(1h)
     for event in [Event.navigate(1), :drive] { trip.play(event) }
     trip.begin_round()

@@ -3,6 +3,27 @@ import server/scenarios {
   CommandResult, HostProcess, becomes_true, main_host, read_file_bytes, run_command, start_command,
   write_file,
 }
+import ./fixtures { example_items }
+import ./main
+
+// Runs a scene on a new machine, once `init` has made a state for the items in items.json.
+pub fn with_items(items: [u8], folder: Str = "car", scene: fn()) {
+  scenarios.run(main.main, autostart: false, files: [("items.json", items)], () => {
+    expect run_command("init {folder} items.json") == CommandResult {}
+    scene()
+  })
+}
+
+pub fn with_car(scene: fn()) { with_items(example_items, scene) }
+
+// Like `with_car`, once each line has been saved by a run of its own.
+pub fn with_saved_car(lines: [Text], scene: fn()) {
+  run_as_written()  // With a damaged line, the scene wouldn't find its values.
+  with_car(() => {
+    for line in lines { expect run_command("run car", input: line).exit_code == 0 }
+    scene()
+  })
+}
 
 pub fn report() -> List<Text> {
   result = run_command("report car")

@@ -3,25 +3,19 @@ import server/scenarios {
   CommandResult, check_all_or_nothing, check_concurrent, kill, main_host, power_loss,
   read_file_bytes, run_command, set_disk_fault, start_command, wait, write_file,
 }
-import ./commands { damage, expect_failure, leave_free, printed, report, saver_with }
+import ./commands {
+  damage, expect_failure, leave_free, printed, report, saver_with, with_saved_car,
+}
 import ./fixtures { example_items }
-import ./main
 import ./source { InputKind }
 
 with scenarios, InputKind = fixtures.Pipe {}
 
-const first_trip = `{"odometer": 48200, "trip": 123, "fault_codes": ["P0420"], `
-const comforts = `"seat": "low", "route": "12 Home Street", "radio": "Jazz FM"}`
-
-fn with_saved_car(scene: fn()) {
-  run_as_written()  // With a damaged line, there would be no values to forget.
-  scenarios.run(main.main, autostart: false, files: [("items.json", example_items)], () => {
-    expect run_command("init car items.json") == CommandResult {}
-    expect run_command("run car", input: first_trip + comforts).exit_code == 0
-    expect run_command("run car", input: `{"route": "9 Office Park"}`).exit_code == 0
-    scene()
-  })
-}
+const trips: List<Text> = [
+  `{"odometer": 48200, "trip": 123, "fault_codes": ["P0420"], `
+    + `"seat": "low", "route": "12 Home Street", "radio": "Jazz FM"}`,
+  `{"route": "9 Office Park"}`,
+]
 
 // The values that the route and the radio have had.
 const secrets: List<Text> = ["Home Street", "Office Park", "Jazz FM"]
@@ -43,7 +37,7 @@ fn left_out(names: [Text]) -> List<Text> {
 }
 
 test "forgotten items are unset, with no copy of their values, and it may be repeated" {
-  with_saved_car(() => {
+  with_saved_car(trips, () => {
     expected = without_both(report())
     expect readable_secrets() == secrets
     for _ in 0..2 {
@@ -55,7 +49,7 @@ test "forgotten items are unset, with no copy of their values, and it may be rep
 }
 
 test "a forgotten item is saved afresh when it's given its old value" {
-  with_saved_car(() => {
+  with_saved_car(trips, () => {
     before = report()[3]
     expect run_command("forget car fault_codes") == printed(["forgot fault_codes"])
     wait(1s)
@@ -70,7 +64,7 @@ test "a forgotten item is saved afresh when it's given its old value" {
 }
 
 test "an older item is current once it's forgotten, and another stays older" {
-  with_saved_car(() => {
+  with_saved_car(trips, () => {
     before = report()
     _ = saver_with(`{"radio": "News", "route": "Airport"}`)
     power_loss()
@@ -81,7 +75,7 @@ test "an older item is current once it's forgotten, and another stays older" {
 }
 
 test "nothing is forgotten with an unknown name, or with no names" {
-  with_saved_car(() => {
+  with_saved_car(trips, () => {
     expect_failure("forget car route phone", ["there's no item named phone"])
     result = run_command("forget car")
     expect result.exit_code == 2 and result.stdout == ""
@@ -89,7 +83,7 @@ test "nothing is forgotten with an unknown name, or with no names" {
 }
 
 test "the odometer can't be wound back by forgetting it, or the trip that's related to it" {
-  with_saved_car(() => {
+  with_saved_car(trips, () => {
     expect_failure("forget car route odometer", [
       `"odometer" is a counter with a value, and can't be forgotten`,
     ])
@@ -101,7 +95,7 @@ test "the odometer can't be wound back by forgetting it, or the trip that's rela
 }
 
 test "forgetting fails wherever a report would" {
-  with_saved_car(() => {
+  with_saved_car(trips, () => {
     expect_failure("forget van route", [`"van/": no such file or folder`])
     write_file("van/other", "")
     expect_failure("forget van route", [`"van/state": no such file or folder`])
@@ -119,7 +113,7 @@ test "forgetting fails wherever a report would" {
 }
 
 test "a damaged radio is noted once, and stays older unless it's forgotten too" {
-  with_saved_car(() => {
+  with_saved_car(trips, () => {
     before = report()
     damage("Jazz")
     expect run_command("forget car route") == printed(["note damaged radio", "forgot route"])
@@ -133,7 +127,7 @@ test "a damaged radio is noted once, and stays older unless it's forgotten too" 
 const file_bytes = (3 + 2 * 489 + 2 * 7) * 4096
 
 test "forgetting needs as much free space as the file takes" {
-  with_saved_car(() => {
+  with_saved_car(trips, () => {
     leave_free(each(0, file_bytes - 1))
     expect_failure(forget_both, [`"car/state": the disk is full`])
     leave_free(file_bytes)
@@ -161,7 +155,7 @@ fn copy_state_to(path: Str) {
 }
 
 test "the copies that unfinished saves left are removed, which frees their space" {
-  with_saved_car(() => {
+  with_saved_car(trips, () => {
     unfinished = leave_unfinished_copy()
 
     // A save takes this name while another, such as a mistaken init, has the usual one.
@@ -177,7 +171,7 @@ test "the copies that unfinished saves left are removed, which frees their space
 }
 
 test "nothing is forgotten if an unfinished copy can't be removed" {
-  with_saved_car(() => {
+  with_saved_car(trips, () => {
     unfinished = leave_unfinished_copy()
     main_host().edit_disk(disk => disk.denied = [unfinished])
     expect_failure("forget car route", ["\"{unfinished}\": access is denied"])
@@ -185,7 +179,7 @@ test "nothing is forgotten if an unfinished copy can't be removed" {
 }
 
 test "nothing is forgotten while the folder has a backup, even one from before an update" {
-  with_saved_car(() => {
+  with_saved_car(trips, () => {
     copy_state_to("car/backup")
     if each(false, true) {
       write_file("new.json", example_items.replace("2000000", "99"))
@@ -201,7 +195,7 @@ test "nothing is forgotten while the folder has a backup, even one from before a
 }
 
 test "other files in the folder are left alone" {
-  with_saved_car(() => {
+  with_saved_car(trips, () => {
     write_file("car/items.json", example_items)
     write_file("car/.state.notes", "")
     write_file("car/zeros", List.filled(99, u8(0)))
@@ -212,11 +206,11 @@ test "other files in the folder are left alone" {
 }
 
 test "wherever forgetting is killed, loses power or meets a failing disk, it's all or nothing" {
-  with_saved_car(() => check_all_or_nothing(forget_both, reads: ["report car"]))
+  with_saved_car(trips, () => check_all_or_nothing(forget_both, reads: ["report car"]))
 }
 
 test "whatever fails, no cut brings a value back once `forgot` is printed" {
-  with_saved_car(() => {
+  with_saved_car(trips, () => {
     before = report()
     copy_state_to(leave_unfinished_copy().replace(".saving~", "-2.saving~"))
     var output = ""
@@ -232,14 +226,14 @@ test "whatever fails, no cut brings a value back once `forgot` is printed" {
 }
 
 test "forgetting takes turns with a report, an update or another forget" {
-  with_saved_car(() => {
+  with_saved_car(trips, () => {
     other = each("report car", "update car items.json", "forget car seat")
     check_concurrent(forget_both, other, reads: ["report car"], busy: ["busy"])
   })
 }
 
 test "a saver that starts during a forget waits for it, and its odometer is kept" {
-  with_saved_car(() => {
+  with_saved_car(trips, () => {
     expected = without_both(report())
     set_disk_fault(:slow(200ms))
     forgetting = start_command(forget_both)
@@ -254,7 +248,7 @@ test "a saver that starts during a forget waits for it, and its odometer is kept
 }
 
 test "the seat isn't forgotten without the mirrors" {
-  with_saved_car(() => {
+  with_saved_car(trips, () => {
     expect run_command("run car", input: `{"seat": "low", "mirrors": "down"}`).exit_code == 0
     before = report()
     expect_failure(each("forget car seat", "forget car seat radio"), left_out(["mirrors"]))
@@ -270,7 +264,7 @@ test "the seat isn't forgotten without the mirrors" {
 }
 
 test "each relative with a value is named, even through a chain, and one without is no obstacle" {
-  with_saved_car(() => {
+  with_saved_car(trips, () => {
     expect run_command("run car", input: `{"trip_fuel": 9}`).exit_code == 0
     expect_failure("forget car trip_fuel", left_out(["odometer", "trip"]))
     expect_failure("forget car trip trip_fuel", left_out(["odometer"]))

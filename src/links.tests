@@ -4,20 +4,11 @@ import io
 import server/scenarios {
   HostProcess, read_file_bytes, run_command, start_command, wait, write_file,
 }
-import ./commands { expect_failure }
+import ./commands { expect_failure, with_car, with_items }
 import ./fixtures { example_items }
-import ./main
 import ./source { InputKind }
 
 with scenarios, InputKind = fixtures.Pipe {}
-
-fn with_state_in(folder: Str, scene: fn()) {
-  run_as_written()  // With a damaged line, there would be no reading to look for.
-  scenarios.run(main.main, autostart: false, files: [("items.json", example_items)], () => {
-    expect run_command("init {folder} items.json").exit_code == 0
-    scene()
-  })
-}
 
 fn link(at: Path, to: Path) {
   file_details.make_symlink(to, at) catch _ { panic("the name is free") }
@@ -45,7 +36,8 @@ fn drive(saver: HostProcess, from: Int, to: Int) {
 }
 
 test "an update of a linked state's own folder doesn't wind the odometer back" {
-  with_state_in("car/v1", () => {
+  run_as_written()  // With a damaged line, there would be no reading to look for.
+  with_items(example_items, folder: "car/v1", () => {
     link("car/state", to: "v1/state")
     saver = start_command("run car --interval 1ms")
     drive(saver, 1, 30)
@@ -85,7 +77,8 @@ fn move_and_link() {
 
 test "by whatever paths two commands reach a state, no confirmed odometer is lost" (lead: Lead) {
   set_time_limit(120s)
-  with_state_in("car", () => {
+  run_as_written()
+  with_car(() => {
     write_file("car/v1/notes", "")
     link("alias", to: "car")
     move = each(Move.all)
@@ -107,7 +100,8 @@ test "by whatever paths two commands reach a state, no confirmed odometer is los
 }
 
 test "every command refuses a linked state, and a saver on its own folder goes on" {
-  with_state_in("car/v1", () => {
+  run_as_written()
+  with_items(example_items, folder: "car/v1", () => {
     link("car/state", to: each("v1/state", "nowhere"))
     saver = start_command("run car/v1")
     wait(1s)
@@ -127,7 +121,8 @@ test "every command refuses a linked state, and a saver on its own folder goes o
 }
 
 test "a link to the folder works, and shares its lock" {
-  with_state_in("car", () => {
+  run_as_written()
+  with_car(() => {
     link("alias", to: "car")
     (ours, theirs) = each(("alias", "car"), ("car", "alias"))
     saver = start_command("run {ours}")

@@ -4,20 +4,11 @@ import server/scenarios {
   set_disk_fault, start_command, wait, write_file,
 }
 import unix
-import ./fixtures { example_items }
+import ./commands { with_car, with_items }
+import ./fixtures
 import ./source { InputKind }
 
 with scenarios, InputKind = fixtures.Pipe {}
-
-// Runs a scene on a machine whose folder `car` has a new state for the example's items.
-fn with_car(scene: fn()) { with_items(example_items, scene) }
-
-fn with_items(items: [u8], scene: fn()) {
-  scenarios.run(main, autostart: false, files: [("items.json", items)], () => {
-    expect run_command("init car items.json") == CommandResult {}
-    scene()
-  })
-}
 
 fn failure(message: Str) -> CommandResult {
   CommandResult { exit_code: 1, stderr: "dashsave: {message}\n" }

@@ -3,8 +3,8 @@
 import server/scenarios {
   HostProcess, kill, power_loss, run_command, set_disk_fault, start_command, wait,
 }
+import ./commands { with_items }
 import ./fixtures
-import ./main
 import ./source { InputKind }
 
 with scenarios, InputKind = fixtures.Pipe {}
@@ -121,20 +121,13 @@ fn Trip.check_restart(self, edit latest: Latest) {
   }
 }
 
-fn with_car(scene: fn()) {
-  scenarios.run(main.main, autostart: false, files: [("items.json", items)], () => {
-    expect run_command("init car items.json").exit_code == 0
-    scene()
-  })
-}
-
 test "the rules hold after any three trips" (
   first: List<(Event, Pause)>,
   second: List<(Event, Pause)>,
   third: List<(Event, Pause)>,
   is_first_only_killed: Bool,
 ) {
-  with_car(() => {
+  with_items(items, () => {
     var latest: Latest = [[0], [0], [0], [0]]
     for at, events in [first, second, third] {
       set_disk_fault(:slow(8ms), optional: true)
@@ -151,7 +144,7 @@ test "the rules hold after any three trips" (
 }
 
 test "the rules hold whatever fails, from the start to the end of two warnings" {
-  with_car(() => {
+  with_items(items, () => {
     expect run_command("run car", input: `{"odometer": 7, "trip": 7}`).exit_code == 0
     events: List<Event> = [
       :drive,

@@ -5,24 +5,18 @@ import server/scenarios {
   power_loss, run_command, start_command, wait, write_file,
 }
 import ./catalog { Capacity, Listed, Name }
-import ./commands { damage, expect_failure, leave_free, printed, report, saver_with }
+import ./commands {
+  damage, expect_failure, leave_free, printed, report, saver_with, with_saved_car,
+}
 import ./fixtures { example_items, listed }
-import ./main
 import ./source { InputKind }
 
 with scenarios, InputKind = fixtures.Pipe {}
 
-const first_trip = `{"odometer": 48200, "trip": 123, "trip_fuel": 9, `
-const comforts = `"seat": "low", "mirrors": "wide", "radio": "Jazz FM"}`
-
-fn with_saved_car(scene: fn()) {
-  run_as_written()  // With a damaged line, there would be no values to keep.
-  scenarios.run(main.main, autostart: false, files: [("items.json", example_items)], () => {
-    expect run_command("init car items.json") == CommandResult {}
-    expect run_command("run car", input: first_trip + comforts).exit_code == 0
-    scene()
-  })
-}
+const trips: List<Text> = [
+  `{"odometer": 48200, "trip": 123, "trip_fuel": 9, `
+    + `"seat": "low", "mirrors": "wide", "radio": "Jazz FM"}`,
+]
 
 type NewList { items: List<Listed> }
 
@@ -112,7 +106,7 @@ fn station_report(before: [Text]) -> List<Text> {
 }
 
 test "an update keeps, renames, adds and drops items, and may be repeated" {
-  with_saved_car(() => {
+  with_saved_car(trips, () => {
     before = report()
     expect before[7].starts_with("current radio ") and before[7].ends_with(` "Jazz FM"`)
     with_station().write()
@@ -134,7 +128,7 @@ test "an update keeps, renames, adds and drops items, and may be repeated" {
 }
 
 test "a dry run says the same, changes nothing and needs no free space" {
-  with_saved_car(() => {
+  with_saved_car(trips, () => {
     with_station().write()
     leave_free(0)
     before = main_host().edit_disk(disk => (copy disk.files, disk.changes_tried))
@@ -144,7 +138,7 @@ test "a dry run says the same, changes nothing and needs no free space" {
 }
 
 test "a list that would take the radio over twice is invalid, for update and init alike" {
-  with_saved_car(() => {
+  with_saved_car(trips, () => {
     (list, message) = each(
       (
         with_station().adding(listed("radio")),
@@ -162,7 +156,7 @@ test "a list that would take the radio over twice is invalid, for update and ini
 }
 
 test "mirrors that no longer fit are cleared with their new group, but only if that's allowed" {
-  with_saved_car(() => {
+  with_saved_car(trips, () => {
     example().sized("mirrors", 6).expect_update()
 
     small = example().sized("mirrors", 5)
@@ -177,7 +171,7 @@ test "mirrors that no longer fit are cleared with their new group, but only if t
 }
 
 test "a radio that has a value is dropped only if that's allowed" {
-  with_saved_car(() => {
+  with_saved_car(trips, () => {
     before = report()
     example().without("radio").expect_refusal(["radio has a value, and would be dropped"])
     expect run_command("update car new.json --allow-loss")
@@ -187,7 +181,7 @@ test "a radio that has a value is dropped only if that's allowed" {
 }
 
 test "nothing allows the odometer to be dropped, cleared or renamed" {
-  with_saved_car(() => {
+  with_saved_car(trips, () => {
     too_large = "cleared with its group: the value is larger than the size of"
     apart = example().relating("trip", ["trip_fuel"])
     apart.without("odometer").expect_refusal_for_odometer("dropped")
@@ -203,7 +197,7 @@ test "nothing allows the odometer to be dropped, cleared or renamed" {
 }
 
 test "an item that becomes a counter keeps a whole number, and loses any other value" {
-  with_saved_car(() => {
+  with_saved_car(trips, () => {
     if each(true, false) {
       example().counting("trip").expect_update()
       expect run_command("run car", input: `{"trip": 122}`).stdout
@@ -217,11 +211,11 @@ test "an item that becomes a counter keeps a whole number, and loses any other v
 }
 
 test "current items may be joined" {
-  with_saved_car(() => example().relating("radio", [each("seat", "trip")]).expect_update())
+  with_saved_car(trips, () => example().relating("radio", [each("seat", "trip")]).expect_update())
 }
 
 test "an older radio stays older, and can't join another group without clearing it" {
-  with_saved_car(() => {
+  with_saved_car(trips, () => {
     radio = report()[7]
     _ = saver_with(`{"radio": "News"}`)
     power_loss()
@@ -240,7 +234,7 @@ test "an older radio stays older, and can't join another group without clearing 
 }
 
 test "the new order, size, importance and flags apply to the next run" {
-  with_saved_car(() => {
+  with_saved_car(trips, () => {
     before = report()
     radio =
       catalog.parse_list(`[{"name": "radio", "size": 10000, "importance": 200, "essential": true}]`)
@@ -265,7 +259,7 @@ test "the new order, size, importance and flags apply to the next run" {
 }
 
 test "a damaged radio is noted as a report notes it, and is no loss" {
-  with_saved_car(() => {
+  with_saved_car(trips, () => {
     var expected = station_report(report())
     expected[6] = "older station unset"
 
@@ -287,7 +281,7 @@ test "a damaged radio is noted as a report notes it, and is no loss" {
 }
 
 test "an update fails wherever a report would" {
-  with_saved_car(() => {
+  with_saved_car(trips, () => {
     with_station().write()
     expect_failure_dry_or_not("update van new.json", [`"van/": no such file or folder`])
     write_file("van/other", "")
@@ -309,7 +303,7 @@ test "an update fails wherever a report would" {
 const station_file_bytes = (3 + 2 * 8) * 4096
 
 test "an update needs as much free space as the new file takes" {
-  with_saved_car(() => {
+  with_saved_car(trips, () => {
     with_station().write()
     leave_free(each(0, station_file_bytes - 1))
     expect_failure("update car new.json", [`"car/state": the disk is full`])
@@ -319,14 +313,14 @@ test "an update needs as much free space as the new file takes" {
 }
 
 test "wherever an update is killed, loses power or meets a failing disk, it's all or nothing" {
-  with_saved_car(() => {
+  with_saved_car(trips, () => {
     with_station().write()
     check_all_or_nothing("update car new.json", reads: ["report car"])
   })
 }
 
 test "the copy that an unfinished update leaves doesn't take the space for the next" {
-  with_saved_car(() => {
+  with_saved_car(trips, () => {
     before = report()
     with_station().write()
     leave_free(station_file_bytes)
@@ -341,7 +335,7 @@ test "the copy that an unfinished update leaves doesn't take the space for the n
 }
 
 test "an update takes turns with a report or another update" {
-  with_saved_car(() => {
+  with_saved_car(trips, () => {
     with_station().write()
     write_file("other.json", json.encode(example().without("radio").items))
     other = each("report car", "update car other.json --allow-loss")
@@ -350,7 +344,7 @@ test "an update takes turns with a report or another update" {
 }
 
 test "a saver that starts during an update waits for it, and its odometer is kept" {
-  with_saved_car(() => {
+  with_saved_car(trips, () => {
     expected = station_report(report())
     with_station().write()
     set_disk_fault(:slow(200ms))
