@@ -4,7 +4,7 @@
 import server/scenarios {
   HostProcess, kill, main_host, power_loss, run_command, set_disk_fault, start_command, wait,
 }
-import ./commands { with_items }
+import ./commands { number, with_items, without_time }
 import ./fixtures
 import ./timings { piece_bytes }
 import ./source { InputKind }
@@ -66,7 +66,7 @@ fn Model.waiting_essentials(self) -> List<Item> {
 }
 
 fn Model.hear(edit self, line: Str) {
-  words = line.cut_text(" (").0.cut(':').0.split(' ').map(word => Text(word))
+  words = without_time(line).cut(':').0.split(' ').map(word => Text(word))
   match words {
     ["refused", ..] => @apply_next_line()
     ["acknowledged", count] => @acknowledged = number(count).ceil_div(2)
@@ -166,8 +166,6 @@ fn Model.check_restart(self, found: [State]) {
     )
   }
 }
-
-fn number(text: Str) -> Int { text.to_int() else panic("not a number: {text}") }
 
 fn reported(output: Str) -> List<State> {
   lines = output.lines().filter(line => not line.starts_with("note"))
@@ -342,6 +340,6 @@ test "the rules hold wherever a trip is cut whose route gives way, and is then s
 }
 
 fn Trip.saves(self) -> Text {
-  lines = @story().lines().map(line => Text(line.cut_text(" (").0))
+  lines = @story().lines().map(line => Text(without_time(line)))
   lines.filter(line => line.starts_with("saved") or line.starts_with("interrupted")).join("\n")
 }

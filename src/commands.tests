@@ -1,7 +1,7 @@
 // Helpers for tests that run commands on a simulated machine, with a state in its folder `car`.
 import server/scenarios {
   CommandResult, HostProcess, becomes_true, main_host, read_file_bytes, run_command, start_command,
-  write_file,
+  wait, write_file,
 }
 import ./fixtures { example_items }
 import ./main
@@ -43,15 +43,39 @@ pub fn expect_failure(command: Str, lines: [Text]) {
 
 pub fn leave_free(bytes: Int) { main_host().edit_disk(disk => disk.free_bytes = bytes) }
 
-pub fn saver_with(line: Str) -> HostProcess {
-  saver = start_command("run car")
-  saver.type_text("{line}\n")
-  expect becomes_true(5s, () => saver.stdout().contains("acknowledged 1\n"))
-  saver
-}
-
 pub fn damage(value: Str) {
   var state = read_file_bytes("car/state") else panic("init made it")
   state[state.find_bytes(value) else panic("it was saved")] ^= 1
   write_file("car/state", state)
 }
+
+pub fn await_output(saver: HostProcess, text: Str) {
+  _ = becomes_true(5s, () => saver.stdout().contains(text))
+  expect saver.stdout().contains(text)
+}
+
+// Starts a saver, and has it acknowledge a line.
+pub fn saver_with(line: Str, command: Str = "run car") -> HostProcess {
+  saver = start_command(command)
+  saver.type_text("{line}\n")
+  await_output(saver, "acknowledged 1\n")
+  saver
+}
+
+// Sends a higher odometer every 5 ms.
+pub fn drive(saver: HostProcess, from: Int, to: Int) {
+  for reading in from..to {
+    saver.type_text("\{\"odometer\": {reading}}\n")
+    wait(5ms)
+  }
+}
+
+// A saver's line without the measured or estimated time that may end it.
+pub fn without_time(line: Str) -> Str { line.cut_text(" (").0 }
+
+// What each of a saver's confirmed saves held.
+pub fn saves(saver: HostProcess) -> List<Text> {
+  saver.stdout().lines().filter_map(line => Text(try without_time(line).strip_prefix("saved ")))
+}
+
+pub fn number(text: Str) -> Int { text.to_int() else panic("not a number: {text}") }

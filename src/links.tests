@@ -4,7 +4,7 @@ import io
 import server/scenarios {
   HostProcess, read_file_bytes, run_command, start_command, wait, write_file,
 }
-import ./commands { expect_failure, with_car, with_items }
+import ./commands { drive, expect_failure, with_car, with_items }
 import ./fixtures { example_items }
 import ./source { InputKind }
 
@@ -26,13 +26,6 @@ fn restored(folder: Str) -> Int {
   result = run_command("report {folder}")
   expect result.exit_code == 0
   result.stdout.lines()[0].cut_last(' ').1?.to_int() else 0
-}
-
-fn drive(saver: HostProcess, from: Int, to: Int) {
-  for reading in from..to {
-    saver.type_text("\{\"odometer\": {reading}}\n")
-    wait(5ms)
-  }
 }
 
 test "an update of a linked state's own folder doesn't wind the odometer back" {

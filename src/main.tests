@@ -4,28 +4,14 @@ import server/scenarios {
   set_disk_fault, start_command, wait, write_file,
 }
 import unix
-import ./commands { with_car, with_items }
+import ./commands {
+  await_output, damage, drive, expect_failure, report, saver_with, saves, with_car, with_items,
+  without_time,
+}
 import ./fixtures
 import ./source { InputKind }
 
 with scenarios, InputKind = fixtures.Pipe {}
-
-fn failure(message: Str) -> CommandResult {
-  CommandResult { exit_code: 1, stderr: "dashsave: {message}\n" }
-}
-
-fn await_output(saver: HostProcess, text: Str) {
-  _ = becomes_true(5s, () => saver.stdout().contains(text))
-  expect saver.stdout().contains(text)
-}
-
-// Starts a saver, and has it acknowledge a line.
-fn saver_with(line: Str, command: Str = "run car") -> HostProcess {
-  saver = start_command(command)
-  saver.type_text("{line}\n")
-  await_output(saver, "acknowledged 1\n")
-  saver
-}
 
 // The next start's report, without its times or the items that nothing has happened to.
 fn next_start() -> List<Text> {
@@ -56,17 +42,17 @@ test "a new state has every item unset" {
 
 test "a state is never replaced, and one that's missing or damaged is an error" {
   with_car(() => {
-    expect run_command("init car items.json") == failure(`"car/state": it already exists`)
-    expect run_command("report van") == failure(`"van/": no such file or folder`)
+    expect_failure("init car items.json", [`"car/state": it already exists`])
+    expect_failure("report van", [`"van/": no such file or folder`])
     write_file("car/state", "")
-    expect run_command("report car") == failure("the saved state is damaged")
+    expect_failure("report car", ["the saved state is damaged"])
   })
 }
 
 test "a mistake in the items is explained" {
   with_car(() => {
     write_file("bad.json", `[{"name": "odometer", "size": 9, "importance": 1}]`)
-    expect run_command("init van bad.json") == failure("the odometer has to be a counter")
+    expect_failure("init van bad.json", ["the odometer has to be a counter"])
   })
 }
 
@@ -149,7 +135,7 @@ fn busy_saver() -> HostProcess {
 // What a saver has printed since its first acknowledgment, without the times.
 fn story(saver: HostProcess) -> Text {
   since = saver.stdout().cut_text("acknowledged 1\n").1 else panic("it was awaited")
-  since.lines().map(line => line.cut_text(" (").0).join("\n")
+  since.lines().map(line => without_time(line)).join("\n")
 }
 
 test "a warning saves what the measured times allow, and the next start says what's older" {
@@ -462,11 +448,6 @@ const odometer_item =
 // The simulated disk takes 4 ms by itself.
 fn slow_syncs_to_15ms() { set_disk_fault(:slow(11ms)) }
 
-// What each of a saver's confirmed saves held.
-fn saves(saver: HostProcess) -> List<Text> {
-  saver.stdout().lines().filter_map(line => Text(try line.cut_text(" (").0.strip_prefix("saved ")))
-}
-
 test "an essential change during a warning is saved next, and then optional saves go on" {
   settings = List.filled_by(40, at => "\{\"name\": \"s{at}\", \"size\": 64, \"importance\": 1}")
   changes = List.filled_by(40, at => "\"s{at}\": 1")
@@ -481,14 +462,6 @@ test "an essential change during a warning is saved next, and then optional save
     expect saves(saver)[..6] == ["odometer=100", "s0", "s1", "odometer=101", "s2", "s3"]
     expect next_start()[0] == "current odometer=101"
   })
-}
-
-// Sends a higher odometer every 5 ms.
-fn drive(saver: HostProcess, from: Int, to: Int) {
-  for reading in from..to {
-    saver.type_text("\{\"odometer\": {reading}}\n")
-    wait(5ms)
-  }
 }
 
 test "an odometer that keeps changing takes a whole warning from the radio" {
@@ -586,12 +559,10 @@ test "power that returns during a long save also saves what changed in its group
   })
 }
 
-fn odometer_report() -> Text { run_command("report car").stdout.lines()[0] }
-
 test "a lost odometer stays older until an accepted line gives it a value" {
   with_car(() => {
     expect run_command("run car", input: `{"odometer": 100}`).exit_code == 0
-    current = odometer_report()
+    current = report()[0]
     expect current.starts_with("current odometer ") and current.ends_with(" 100")
     older = current.replace("current", "older")
     _ = saver_with(`{"odometer": 130}`)
@@ -602,7 +573,7 @@ test "a lost odometer stays older until an accepted line gives it a value" {
     wait(1s)
     power_loss()
     expect idle.stdout().starts_with(older)
-    expect odometer_report() == older
+    expect report()[0] == older
 
     warned = saver_with(`{"radio": 1}`)
     warned.signal(:pwr)
@@ -611,17 +582,17 @@ test "a lost odometer stays older until an accepted line gives it a value" {
     expect warned.wait_for_exit(5s) == 0
     expect warned.stdout().starts_with(older)
     expect story(warned) == "warning\nplan radio\nsaved radio\nfinished"
-    expect odometer_report() == older
+    expect report()[0] == older
 
     refused = run_command("run car", input: each(`{"odometer": 99}`, `{"odometer": 100, "x": 1}`))
     expect refused.exit_code == 0 and refused.stdout.contains("refused 1")
-    expect odometer_report() == older
+    expect report()[0] == older
 
     repeated = saver_with(`{"odometer": 100}`)
     wait(each(0s, 31s))
     power_loss()
     expect repeated.stdout().ends_with("ready\nacknowledged 1\n")
-    expect odometer_report() == current
+    expect report()[0] == current
   })
 }
 
@@ -907,9 +878,7 @@ fn report_before_damaging(value: Str) -> Text {
   line = `{"odometer": 48200, "trip": 12345, "seat": "low", "mirrors": "wide", "radio": "Jazz FM"}`
   for input in [line, ""] { expect run_command("run car", input: input).exit_code == 0 }
   earlier = run_command("report car").stdout
-  var state = read_file_bytes("car/state") else panic("init made it")
-  state[state.find_bytes(value) else panic("it was saved")] ^= 1
-  write_file("car/state", state)
+  damage(value)
   earlier
 }
 
@@ -941,9 +910,7 @@ test "a bad byte in the odometer's group or the list of items is an error, and c
   run_as_written()
   with_car(() => {
     _ = report_before_damaging(each("12345", "48200", "trip_fuel"))
-    damaged = read_file_bytes("car/state")
-    expect run_command(each("report car", "run car")) == failure("the saved state is damaged")
-    expect read_file_bytes("car/state") == damaged
+    expect_failure(each("report car", "run car"), ["the saved state is damaged"])
   })
 }
 

@@ -3,7 +3,7 @@
 import server/scenarios {
   HostProcess, kill, power_loss, run_command, set_disk_fault, start_command, wait,
 }
-import ./commands { with_items }
+import ./commands { number, report, with_items }
 import ./fixtures
 import ./source { InputKind }
 
@@ -47,15 +47,11 @@ type Latest = List<List<Int>>
 data Reported { value: Int, is_current: Bool }
 
 fn reported() -> List<Reported> {
-  result = run_command("report car")
-  expect result.exit_code == 0
-  result.stdout.lines().filter(line => not line.starts_with("note")).map(line => Reported {
+  report().filter(line => not line.starts_with("note")).map(line => Reported {
     value: if line.ends_with("unset") { 0 } else { number(line.split(' ').list()[3]) },
     is_current: line.starts_with("current"),
   })
 }
-
-fn number(text: Str) -> Int { text.to_int() else panic("not a number: {text}") }
 
 fn Trip.start() -> Trip {
   restored = reported()

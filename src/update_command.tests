@@ -6,7 +6,7 @@ import server/scenarios {
 }
 import ./catalog { Capacity, Listed, Name }
 import ./commands {
-  damage, expect_failure, leave_free, printed, report, saver_with, with_saved_car,
+  damage, expect_failure, leave_free, printed, report, saver_with, saves, with_saved_car,
 }
 import ./fixtures { example_items, listed }
 import ./source { InputKind }
@@ -248,9 +248,7 @@ test "the new order, size, importance and flags apply to the next run" {
     saver.signal(:pwr)
     wait(200ms)
     power_loss()
-    output = saver.stdout()
-    expect output.lines().filter_map(line => line.cut_text(" (").0.strip_prefix("saved "))
-      == ["radio", "odometer=48300"]
+    expect saves(saver) == ["radio", "odometer=48300"]
 
     after = report()
     expect after.all(line => line.starts_with("current ")) and after[2..] == before[1..7]
