@@ -2,6 +2,7 @@
 # A warning doesn't wait for a long line to be parsed. Only the built program can show that, since
 # work takes no time in a simulation. The order of its output is checked, and not the time.
 set -eu
+. "$(dirname "$0")/helpers.sh"
 
 cat > items.json <<'END'
 [
@@ -9,41 +10,21 @@ cat > items.json <<'END'
   {"name": "route", "size": 60000000, "importance": 9}
 ]
 END
-mkfifo in out
+"$PROGRAM" init car items.json
 
-# Prints the first line of the saver's output that matches either pattern.
-await() {
-  while read -r line <&4; do
-    case $line in $1 | ${2:-$1}) echo "$line"; return ;; esac
-  done
-  echo "the saver never said: $1" >&2
-  exit 1
-}
+# The route is 50 MB of numbers. The refusal of the blank line after it shows when it's parsed.
+{ printf '{"route": ['; yes 1, | tr -d '\n' | head -c 50000000; printf '1]}\n\n'; } > lines
 
-# The line is BEFORE, 50 MB of PIECE, and AFTER. The refusal of a blank line shows when it's parsed.
-warn_during() {
-  { printf %s "$1"; yes "$2" | tr -d '\n' | head -c 50000000; printf '%s\n\n' "$3"; } > line
-  rm -rf car
-  "$PROGRAM" init car items.json
-  "$PROGRAM" run car --interval 1h < in > out &
-  saver=$!
-  trap 'kill -9 $saver 2> /dev/null || true' EXIT
-  exec 3> in 4< out
-  echo '{"odometer": 1}' >&3
-  await 'acknowledged 1' > /dev/null
+start
+echo '{"odometer": 1}' >&3
+await 'acknowledged 1'
 
-  cat line >&3
-  sleep 0.1  # so that the parsing has begun
-  kill -30 $saver  # SIGPWR, which not every shell knows by name
-  case $(await 'saved odometer=1 *' 'refused *') in
-    saved*) ;;
-    *) echo "the odometer waited for $1$2$2..."; exit 1 ;;
-  esac
+cat lines >&3
+sleep 0.1  # so that the parsing has begun
+warn
+await 'saved odometer=1 *' 'refused *'
+case $line in refused*) echo "the odometer waited for the route"; exit 1 ;; esac
 
-  await 'refused 3 *' > /dev/null
-  exec 3>&-
-  wait $saver
-  exec 4<&-
-}
-
-warn_during '{"route": [' '1,' '1]}'
+await 'refused 3 *'
+exec 3>&-
+wait $saver

@@ -1,6 +1,7 @@
 #!/bin/sh
 # Tries the built program, $PROGRAM, with real signals, pipes and locks. It runs in an empty folder.
 set -eu
+. "$(dirname "$0")/helpers.sh"
 
 cat > items.json <<'END'
 [
@@ -9,26 +10,6 @@ cat > items.json <<'END'
 ]
 END
 "$PROGRAM" init car items.json
-mkfifo in out
-
-start() {
-  "$PROGRAM" run car --interval 1h "$@" < in > out &
-  saver=$!
-  trap 'kill -9 $saver 2> /dev/null || true' EXIT
-  exec 3> in 4< out
-  await ready
-}
-
-# Reads the saver's output up to a line that matches the pattern.
-await() {
-  while read -r line <&4; do
-    case $line in $1) return ;; esac
-  done
-  echo "the saver never said: $1"
-  exit 1
-}
-
-warn() { kill -30 $saver; }  # SIGPWR, which not every shell knows by name
 
 cut_power() {
   kill -9 $saver
