@@ -1,28 +1,19 @@
 // These tests run the real main on a simulated machine.
-import server/scenarios {
-  CommandResult, HostProcess, becomes_true, power_loss, read_file_bytes, run_command,
-  set_disk_fault, start_command, wait, write_file,
-}
+import system { Stdin }
 import unix
+import server/scenarios {
+  CommandResult, HostProcess, power_loss, read_file_bytes, run_command, set_disk_fault,
+  start_command, wait, write_file,
+}
 import ./commands {
-  await_output, damage, drive, expect_failure, report, saver_with, saves, with_car, with_items,
-  without_time,
+  await_output, await_syncs, busy_saver, damage, drive, expect_failure, line_with_route, next_start,
+  odometer_and_faults, odometer_item, report, saver_with, saves, slow_syncs_to_15ms, story,
+  watch_for, watch_until, with_car, with_items, with_related_route,
 }
 import ./fixtures
 import ./source { InputKind }
 
 with scenarios, InputKind = fixtures.Pipe {}
-
-// The next start's report, without its times or the items that nothing has happened to.
-fn next_start() -> List<Text> {
-  result = run_command("run car")
-  expect result.exit_code == 0
-  result.stdout.lines().filter_map(line => match line.split(' ').list() {
-    ["older", name, "unset"] => "older {name}"
-    [status, name, _, value] => "{status} {name}={value.first_bytes(8)}"
-    else => none
-  })
-}
 
 test "a new state has every item unset" {
   with_car(() => {
@@ -121,21 +112,6 @@ test "a line can't forge a confirmation" {
     output = run_command("run car", input: `{"x\nsaved odometer=9": 1}`).stdout
     expect output.contains("refused 1") and not output.contains("\nsaved")
   })
-}
-
-// Every group has a change, on a disk whose syncs take 20 ms. The route needs eight of them.
-fn busy_saver() -> HostProcess {
-  set_disk_fault(:slow(20ms))
-  route = "7".repeat(1_999_998)
-  saver_with(
-    `{"radio": 5, "seat": 4, "trip": 2, "fault_codes": 3, "odometer": 1, "route": "` + route + `"}`
-  )
-}
-
-// What a saver has printed since its first acknowledgment, without the times.
-fn story(saver: HostProcess) -> Text {
-  since = saver.stdout().cut_text("acknowledged 1\n").1 else panic("it was awaited")
-  since.lines().map(line => without_time(line)).join("\n")
 }
 
 test "a warning saves what the measured times allow, and the next start says what's older" {
@@ -442,12 +418,6 @@ test "a dashboard that goes on sending can't put off a stop" {
   })
 }
 
-const odometer_item =
-  `{"name": "odometer", "size": 16, "importance": 100, "essential": true, "counter": true}`
-
-// The simulated disk takes 4 ms by itself.
-fn slow_syncs_to_15ms() { set_disk_fault(:slow(11ms)) }
-
 test "an essential change during a warning is saved next, and then optional saves go on" {
   settings = List.filled_by(40, at => "\{\"name\": \"s{at}\", \"size\": 64, \"importance\": 1}")
   changes = List.filled_by(40, at => "\"s{at}\": 1")
@@ -500,21 +470,6 @@ test "an essential save that fails three times in a warning lets the optional on
     set_disk_fault(:ok)
   })
 }
-
-fn with_related_route(scene: fn()) {
-  faults = `{"name": "faults", "size": 64, "importance": 90, "essential": true}`
-  route = `{"name": "route", "size": 6000000, "importance": 1, "related": ["odometer"]}`
-  with_items("[{odometer_item}, {faults}, {route}]", () => {
-    slow_syncs_to_15ms()
-    scene()
-  })
-}
-
-fn line_with_route(members: Str, route_bytes: Int) -> Text {
-  "\{{members}, \"route\": \"{"x".repeat(route_bytes)}\"}"
-}
-
-const odometer_and_faults = `"odometer": 100, "faults": ["P0420"]`
 
 // Warns a saver whose odometer is related to a 5 MB route, and cuts the power after the window.
 fn with_long_route(window: Duration, check: fn(HostProcess)) {
@@ -640,18 +595,6 @@ test "fault codes and an odometer that both keep changing are saved by turns" {
   })
 }
 
-// Unlike `becomes_true`, this returns within a millisecond of the event.
-fn watch_until(has_happened: fn() -> Bool) {
-  for _ in 0..5000 {
-    if has_happened() { break }
-    wait(1ms)
-  }
-
-  expect has_happened()
-}
-
-fn watch_for(saver: HostProcess, text: Str) { watch_until(() => saver.stdout().contains(text)) }
-
 // The warning comes 30 ms into the routine save of the odometer and a 5 MB route.
 fn warned_in_routine_save(members: Str, window: Duration) -> HostProcess {
   saver = start_command("run car --window {window} --interval 1s")
@@ -740,11 +683,6 @@ type MapItem = map | route | faults | notes | radio
 type LargeSave = essential | optional | mixed
 type Occasion = routine | warning | warning_that_saved_faults
 type Piece = Int where 2 <= it <= 4  // of five. It takes the first to show that a save has begun.
-
-fn await_syncs(count: Int) {
-  goal = Disk.sync_yielding.calls.size + count
-  watch_until(() => Disk.sync_yielding.calls.size >= goal)
-}
 
 fn send(saver: HostProcess, edit values: List<Text>, changes: [(MapItem, Text)]) {
   for (item, value) in changes { values[Int(item)] = value }
