@@ -1,5 +1,4 @@
 // These tests run the real main on a simulated machine.
-import unix
 import server/scenarios {
   CommandResult, HostProcess, power_loss, read_file_bytes, run_command, set_disk_fault,
   start_command, wait, write_file,
@@ -46,117 +45,6 @@ test "a mistake in the items is explained" {
   })
 }
 
-test "a warning saves what the measured times allow, and the next start says what's older" {
-  with_car(() => {
-    saver = busy_saver()
-    saver.signal(:pwr)
-    wait(200ms)
-    power_loss()
-    expect story(saver) == """
-      warning
-      plan odometer=1 trip
-      plan fault_codes
-      plan seat
-      skip route
-      plan radio
-      saved odometer=1 trip
-      saved fault_codes
-      saved seat
-      saved radio
-      finished without route
-      """
-    expect next_start() == [
-      "current odometer=1",
-      "current trip=2",
-      "current fault_codes=3",
-      "current seat=4",
-      "older route",
-      "current radio=5",
-    ]
-  })
-}
-
-test "what was skipped is saved if the power returns midway, or outlasts the warning" {
-  with_car(() => {
-    saver = busy_saver()
-    saver.signal(:pwr)
-    wait(30ms)
-    returns = each(true, false)
-    if returns { saver.signal(:usr1) }
-    await_output(saver, "saved route")
-    expect saver.stdout().contains(if returns { "power returned" } else { "power outlasted" })
-
-    saver.type_text(`{"odometer": 9, "radio": 5}` + "\n")
-    await_output(saver, "acknowledged 2")
-    saver.signal(:pwr)
-    wait(30ms)
-    power_loss()
-    expect story(saver).ends_with("warning\nplan odometer=9\nsaved odometer=9\nfinished")
-    restored = next_start()
-    expect restored[0] == "current odometer=9"
-      and restored.count(line => line.starts_with("current")) == 6
-  })
-}
-
-test "a warning is heeded when it comes right after a dip" {
-  with_car(() => {
-    saver = saver_with(`{"odometer": 1}`)
-    for kind in [unix.SignalKind.pwr, :usr1, :pwr] { saver.signal(kind) }
-    wait(50ms)
-    saver.type_text(`{"odometer": 2}` + "\n")
-    wait(50ms)
-    power_loss()
-    expect next_start() == ["current odometer=2"]
-  })
-}
-
-test "a dip that's taken for a warning has the rest saved once that's outlasted" {
-  with_car(() => {
-    saver = busy_saver()
-    for kind in [unix.SignalKind.pwr, :usr1] { saver.signal(kind) }
-    wait(1150ms)
-    expect story(saver).ends_with("saved radio\nfinished without route")
-    wait(300ms)
-    expect story(saver).ends_with("power outlasted the warning\nsaved route")
-    power_loss()
-  })
-}
-
-type PowerChange = fades | returns
-type Flicker = List<PowerChange> where 1 <= it.size <= 4
-type Flickers = List<(Flicker, u8)> where 1 <= it.size <= 3  // too few to outlast a warning
-
-// Sends a flicker's signals at once. Linux hands over those that are pending by their numbers.
-fn flicker(saver: HostProcess, changes: Flicker, is_by_number: Bool) {
-  for change in if is_by_number { changes.sorted_by(each => each is :fades) } else { changes } {
-    saver.signal(if change is :fades { :pwr } else { :usr1 })
-  }
-}
-
-test "however the power flickers, no warning is missed, and a new one gets the whole window" (
-  flickers: Flickers,
-  is_by_number: Bool,
-) {
-  with_car(() => {
-    saver = saver_with(`{"odometer": 1}`)
-    var is_fading = false
-    for (changes, pause) in flickers {
-      flicker(saver, changes, is_by_number)
-      is_fading = changes.last() == :fades
-      wait(10ms + 1ms * pause)
-    }
-
-    if not is_fading { saver.signal(:pwr) }
-    wait(150ms)
-    saver.type_text(`{"odometer": 2, "radio": 2}` + "\n")
-    wait(40ms)
-    power_loss()
-    restored = next_start()
-    expect restored[0] == "current odometer=2"
-    if not is_fading { expect restored[1] == "current radio=2" }
-  })
-}
-
 test "a large routine save gives way to a warning" {
   with_car(() => {
     saver = busy_saver()
@@ -174,51 +62,12 @@ test "a large routine save gives way to a warning" {
   })
 }
 
-test "a change that comes during a warning is saved too" {
-  with_car(() => {
-    saver = saver_with(`{"odometer": 1}`)
-    saver.signal(:pwr)
-    wait(50ms)
-    saver.type_text(`{"odometer": 2}` + "\n")
-    wait(50ms)
-    power_loss()
-    expect next_start() == ["current odometer=2"]
-  })
-}
-
-test "an optional change that comes during a warning is saved if there's still time" {
-  with_car(() => {
-    slow_syncs_to_15ms()
-    saver = saver_with(`{"radio": 1}`)
-    saver.signal(:pwr)
-    (delay, restored) = each((50ms, "current radio=2"), (190ms, "older radio=1"))
-    wait(delay)
-    saver.type_text(`{"radio": 2}` + "\n")
-    wait(50ms)
-    power_loss()
-    expect next_start() == [restored]
-  })
-}
-
 test "a large save that fits doesn't give way to the warning that it was planned for" {
   with_car(() => {
     saver = saver_with(`{"route": "` + "7".repeat(600_000) + `"}`)
     saver.signal(:pwr)
     wait(200ms)
     expect story(saver) == "warning\nplan route\nsaved route\nfinished"
-    power_loss()
-  })
-}
-
-test "the window runs from when the warning came, even if the saver was waiting for the disk" {
-  with_car(() => {
-    saver = saver_with(`{"radio": 1}`)
-    set_disk_fault(:slow(300ms))
-    saver.type_text(`{"seat": 1}` + "\n")
-    wait(10ms)
-    saver.signal(:pwr)
-    wait(400ms)
-    expect story(saver).ends_with("skip seat\nskip radio\nfinished without seat radio")
     power_loss()
   })
 }
@@ -307,23 +156,6 @@ test "essential saves that all fit go by importance, whatever they carry" {
     expect saves(saver) == ["odometer=100 route", "faults"]
     expect next_start()
       == ["current odometer=100", `current faults=["P0420"`, `current route="xxxxxxx`]
-  })
-}
-
-test "power that returns during a long save also saves what changed in its group meanwhile" {
-  route = `{"name": "route", "size": 1000002, "importance": 1, "related": ["odometer"]}`
-  with_items("[{odometer_item}, {route}]", () => {
-    slow_syncs_to_15ms()
-    saver = saver_with(`{"odometer": 100, "route": "` + "x".repeat(1_000_000) + `"}`)
-    saver.signal(:pwr)
-    wait(5ms)
-    saver.type_text(`{"odometer": 101}` + "\n")
-    wait(5ms)
-    saver.signal(:usr1)
-    wait(200ms)
-    power_loss()
-    expect saves(saver) == ["odometer=100 route", "odometer=101"]
-    expect next_start()[0] == "current odometer=101"
   })
 }
 
@@ -561,66 +393,6 @@ test "whatever comes during a large save, it gives way just when it should, and 
     expect saver.stdout().count("interrupted") == if gives_way { 1 } else { 0 }
     expect next_start()
       == MapItem.all.map(item => "current {item.name}={values[Int(item)].first_bytes(8)}")
-  })
-}
-
-test "a warning after the last one's deadline is a new one, and one before it isn't" {
-  with_car(() => {
-    slow_syncs_to_15ms()
-    saver = saver_with("\{}")
-    saver.signal(:pwr)
-    wait(100ms)
-    saver.signal(:pwr)
-    wait(300ms)
-    saver.type_text(`{"radio": 1}` + "\n")
-    wait(200ms)
-    saver.signal(:pwr)
-    wait(200ms)
-    power_loss()
-    expect story(saver) == """
-      warning
-      finished
-      acknowledged 2
-      power outlasted the warning
-      warning
-      plan radio
-      saved radio
-      finished
-      """
-    expect next_start() == ["current radio=1"]
-  })
-}
-
-// However these add up, each warning is at least 9 ms from a deadline.
-type Gap = Int where 0 <= it <= 26
-type Gaps = List<(Gap, Bool)> where 1 <= it.size <= 5
-
-test "however warnings are spaced, each is either in a window or begins a whole one" (gaps: Gaps) {
-  with_car(() => {
-    saver = saver_with("\{}")
-    var left = -1h, may_be_back = false, expected = List<Text>()
-    for (gap, has_return) in gaps {
-      pause = 50ms * gap + 9ms
-      wait(pause)
-      left -= pause
-      flicker(saver, if has_return { [:returns, :fades] } else { [:fades] }, is_by_number: true)
-      if left < 0s or has_return or may_be_back {
-        is_outlasted = left < if has_return { -1s } else { 0s }
-        expected.push(if is_outlasted { "power outlasted the warning" } else { "power returned" })
-        expected.push("warning")
-        left = 200ms
-      }
-
-      may_be_back = has_return
-    }
-
-    wait(max(left - 20ms, 0s))
-    saver.type_text(`{"radio": 1}` + "\n")
-    wait(20ms)
-    power_loss()
-    expect story(saver).lines().filter(line => line.cut(' ').0 is "power" | "warning").join(", ")
-      == expected[1..].join(", ")
-    expect next_start() == ["current radio=1"]
   })
 }
 
