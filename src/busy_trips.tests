@@ -306,7 +306,7 @@ test "every save and every restart keeps the rules, through any two trips" (
 
 // A drawn trip needn't have all of these, so this one makes sure of them.
 test "the rules hold wherever a trip is cut whose route gives way, and is then saved in pieces" {
-  run_as_written()  // The shorter scenes in main.tests try this code with damaged input.
+  run_as_written()  // The shorter scenes in run_*.tests try this code with damaged input.
   with_items(items, () => {
     var trip = Trip.start(1h)
     for event in [Event.navigate(1), :drive] { trip.play(event) }
