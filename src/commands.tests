@@ -78,12 +78,13 @@ pub fn damage(value: Str) {
   write_file("car/state", state)
 }
 
+// Looks every 0.4 s, so it may return that long after the text was printed.
 pub fn await_output(saver: HostProcess, text: Str) {
   _ = becomes_true(5s, () => saver.stdout().contains(text))
   expect saver.stdout().contains(text)
 }
 
-// Unlike `becomes_true`, this returns within a millisecond of the event.
+// Unlike `await_output`, this returns within a millisecond of the event.
 pub fn watch_until(has_happened: fn() -> Bool) {
   for _ in 0..5000 {
     if has_happened() { break }

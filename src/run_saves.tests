@@ -1,9 +1,11 @@
 // Runs the real saver with steady power: its routine saves, and what it confirms.
 import server/scenarios {
-  power_loss, read_file_bytes, run_command, set_disk_fault, start_command, wait, write_file,
+  main_host, power_loss, read_file_bytes, run_command, set_disk_fault, start_command, wait,
+  write_file,
 }
 import ./commands {
-  await_output, drive, next_start, saver_with, saves, slow_syncs_to_15ms, with_car,
+  await_output, drive, next_start, report, saver_with, saves, slow_syncs_to_15ms, watch_for,
+  with_car, with_saved_car,
 }
 import ./fixtures
 import ./source { InputKind }
@@ -75,5 +77,35 @@ test "a line can't forge a confirmation" {
   with_car(() => {
     output = run_command("run car", input: `{"x\nsaved odometer=9": 1}`).stdout
     expect output.contains("refused 1") and not output.contains("\nsaved")
+  })
+}
+
+test "a value that's only spaced differently is unchanged, but 1.0 isn't 1" {
+  with_saved_car([`{"radio": [1, 2]}`], () => {
+    before = report()
+    expect before[7].starts_with("current radio ") and before[7].ends_with(" [1,2]")
+    wait(1s)
+    expect run_command("run car", input: `{ "radio" : [1,2] }`).stdout
+      .ends_with("\nready\nacknowledged 1\n")
+    expect report() == before
+
+    expect run_command("run car", input: `{"radio": [1.0, 2]}`).stdout.contains("\nsaved radio (")
+    expect report()[7].starts_with("current radio ") and report()[7].ends_with(" [1.0,2]")
+  })
+}
+
+test "a line whose mark fails is acknowledged only when that works, a second later" {
+  with_car(() => {
+    saver = start_command("run car")
+    await_output(saver, "ready\n")
+    main_host().edit_disk(disk => disk.failing_syncs = 1)
+    saver.type_text(`{"radio": 1}` + "\n")
+    watch_for(saver, "ready\nfailed to mark the changed items: ")
+    wait(950ms)
+    expect not saver.stdout().contains("acknowledged")
+    wait(100ms)
+    expect saver.stdout().ends_with("\nacknowledged 1\n")
+    saver.signal(:kill)
+    expect report()[7] == "older radio unset"
   })
 }

@@ -114,6 +114,17 @@ def packet_of_1mb_is_an_error(kind):
     assert current_values()["route"] == f'"{"x" * most_letters}"'
 
 
+def line_spans_packets_and_an_empty_one_ends_the_input():
+    with new_car("packets") as (saver, dashboard):
+        for packet in b'{"odom', b'eter": 5}\n', b"", reading(6):
+            with contextlib.suppress(BrokenPipeError):  # The saver may go before the last one.
+                dashboard.write(packet)
+        output, _ = saver.communicate(timeout=30)
+    lines = sorted(line.split(b" (")[0] for line in output.splitlines())
+    assert saver.returncode == 0 and lines == [b"acknowledged 1", b"saved odometer=5"], output
+    assert current_values()["odometer"] == "5"
+
+
 def hangup_is_no_loss():
     with new_car("terminal") as (saver, dashboard):
         dashboard.write(reading(5))
@@ -125,6 +136,7 @@ def hangup_is_no_loss():
 
 
 hangup_is_no_loss()
+line_spans_packets_and_an_empty_one_ends_the_input()
 
 for kind in SOCKETS:
     long_packet_is_saved(kind)
