@@ -24,7 +24,7 @@ test "after a cut with no warning, what changed since the routine save is older"
   })
 }
 
-test "with steady power, an odometer that keeps changing leaves the radio its turn" {
+test "with steady power, an odometer that keeps changing doesn't hold up the radio" {
   with_car(() => {
     slow_syncs_to_15ms()
     saver = start_command("run car --interval 100ms")

@@ -103,23 +103,24 @@ fn Saver.work(edit self) {
   }
 }
 
-fn follow_power(edit turns: Schedule) {
-  if turns.has_outlasted_warning(Clock.monotonic()) and turns.restore_power(Clock.monotonic()) {
+fn follow_power(edit schedule: Schedule) {
+  if schedule.has_outlasted_warning(Clock.monotonic())
+      and schedule.restore_power(Clock.monotonic()) {
     say("power outlasted the warning")
   }
 
   for signal in inbox.collect_signals() {
     match signal {
       :warning(at, may_be_back) => {
-        if turns.is_past_deadline(at) {
+        if schedule.is_past_deadline(at) {
           say("power outlasted the warning")
-        } else if may_be_back and turns.restore_power(at) {
+        } else if may_be_back and schedule.restore_power(at) {
           say("power returned")
         }
 
-        if turns.warn(at) { say("warning") }
+        if schedule.warn(at) { say("warning") }
       }
-      :restored(at) => if turns.restore_power(at) { say("power returned") }
+      :restored(at) => if schedule.restore_power(at) { say("power returned") }
     }
   }
 }
@@ -157,7 +158,7 @@ fn Saver.failures(self) -> List<Text> {
   messages
 }
 
-fn Intake.take_input(edit self, edit board: Dashboard, edit turns: Schedule) {
+fn Intake.take_input(edit self, edit board: Dashboard, edit schedule: Schedule) {
   claim dashboard.has_moved_on(board, old board)
 
   input = inbox.collect_input()
@@ -169,8 +170,8 @@ fn Intake.take_input(edit self, edit board: Dashboard, edit turns: Schedule) {
   }
 
   if input.ending is not none { @ending = input.ending }
-  is_urgent = turns.power is :fading(_) and not input.lines.is_empty()
-  if is_urgent or input.ending is not none { turns.request_round() }
+  is_urgent = schedule.power is :fading(_) and not input.lines.is_empty()
+  if is_urgent or input.ending is not none { schedule.request_round() }
 }
 
 // A line is acknowledged once the disk has its values, or says that it lacks them. So an item is

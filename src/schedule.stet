@@ -1,13 +1,15 @@
 // Decides what the saver does next, from the power, the changed items and the time.
 //
-// Saving goes in rounds. A round saves each group at most once, so that an item that never stops
-// changing can't keep the others from their turn. During a warning, an essential change doesn't
-// wait for the next round. It goes ahead of the optional groups, and takes turns only with the
-// other essential ones.
+// Saving goes in rounds. A group is due only until the round has saved it, so that an item that
+// never stops changing can't hold up the others. During a warning, an essential change is urgent,
+// and doesn't wait for the next round. It goes ahead of the optional groups, and takes turns only
+// with the other essential ones. tries.stet says how failed saves are counted.
 import ./dashboard { Cell, Dashboard }
 import ./plan { Candidate, Step }
+import ./round { Round }
 import ./timings { Timings }
-import ./turns { Turns, tries_per_turn }
+import ./tries { max_tries }
+import ./turns { Turns }
 
 const mark_retry_delay = 1s
 
@@ -23,9 +25,9 @@ pub type Schedule {
   window: Duration,
   interval: Duration,
   pub readonly power: Power = :steady,
-  attempts: Map<Size, Int>? = none,  // used by each group in this round, or none between rounds
-  turns: Turns = Turns.new(),        // taken in this warning, in any of its rounds
-  has_picked: Bool = false,          // whether this round has picked a save yet
+  round: Round? = none,        // none between rounds
+  turns: Turns = Turns.new(),  // taken in this warning, in any of its rounds
+  has_picked: Bool = false,    // whether this round has picked a save yet
   next_round: MonotonicTime,
   next_mark: MonotonicTime,
 }
@@ -42,10 +44,10 @@ pub fn Schedule.new(window: Duration, interval: Duration, now: MonotonicTime) ->
 }
 
 spec fn tries_left(schedule: Schedule, group: Size) -> Int {
-  if schedule.attempts is some(used) { 3 - (used.get(group) else 0) } else { 0 }
+  if schedule.round is some(current) { round.tries_left(current, group) } else { 0 }
 }
 
-// Nothing that was saved or tried earlier costs any group its turn.
+// Nothing that was saved or tried earlier costs any group a try or a turn.
 spec fn is_fresh(schedule: Schedule) -> Bool {
   not schedule.has_picked
     and identical(schedule.turns, Turns.new())
@@ -57,7 +59,7 @@ spec fn time_left(power: Power, now: MonotonicTime) -> Duration {
 }
 
 fn Schedule.begin_round(edit self, now: MonotonicTime) {
-  @attempts = Map<Size, Int>()
+  @round = Round.new()
   @has_picked = false
   @next_round = now + @interval
   @next_mark = now
@@ -107,7 +109,7 @@ pub fn Schedule.request_round(edit self) { @next_round = MonotonicTime.distant_p
 // in that one, since it lacks the changes that came while it was under way.
 pub fn Schedule.record_save(edit self, group: Size, succeeded: Bool) {
   claim if old @has_picked {
-    tries_left(self, group) == tries_left(old self, group) - if succeeded { 3 } else { 1 }
+    tries_left(self, group) == if succeeded { 0 } else { max(tries_left(old self, group) - 1, 0) }
   } else {
     identical(self, old self)
   }
@@ -124,8 +126,8 @@ pub fn Schedule.record_save(edit self, group: Size, succeeded: Bool) {
 
   if not @has_picked { return }
   if @power is :fading(_) { @turns.record_try(group, succeeded) }
-  edit attempts = @attempts else panic("a save is part of a round")
-  attempts.get_or_insert(group, 0) += if succeeded { tries_per_turn } else { 1 }
+  edit current = @round else panic("a save is part of a round")
+  current.record_try(group, succeeded)
 }
 
 pub fn Schedule.record_failed_mark(edit self, now: MonotonicTime) {
@@ -183,7 +185,7 @@ fn Schedule.essential_groups_waiting(self, board: Dashboard) -> List<Size> {
 
   var groups = List<Size>()
   for cell in board.cells {
-    if cell.item.essential and cell.is_changed() and (@has_turn(cell.group) or @is_urgent(cell)) {
+    if cell.item.essential and cell.is_changed() and (@is_due(cell.group) or @is_urgent(cell)) {
       groups.push_unique(cell.group)
     }
   }
@@ -207,7 +209,7 @@ pub fn Schedule.steps(self, board: Dashboard, timings: Timings, now: MonotonicTi
 
   claim every cell in board.cells {
     if cell.is_changed()
-        and @has_turn(cell.group)
+        and @is_due(cell.group)
         and result.first_where(step => step.is_chosen) is none {
       is_too_slow(cell.group, board, timings, time_left(@power, now))
     }
@@ -219,19 +221,17 @@ pub fn Schedule.steps(self, board: Dashboard, timings: Timings, now: MonotonicTi
   plan.choose(waiting, if @power is :fading(deadline) { deadline - now } else { forever })
 }
 
-fn Schedule.has_turn(self, group: Size) -> Bool {
-  @attempts is some(attempts) and (attempts.get(group) else 0) < tries_per_turn
-}
+fn Schedule.is_due(self, group: Size) -> Bool { @round is some(current) and current.is_due(group) }
 
 fn Schedule.is_waiting(self, group: Size, board: Dashboard) -> Bool {
-  @has_turn(group) or board.cells.any(cell => cell.group == group and @is_urgent(cell))
+  @is_due(group) or board.cells.any(cell => cell.group == group and @is_urgent(cell))
 }
 
 fn Schedule.is_urgent(self, cell: Cell) -> Bool {
   @power is :fading(_)
     and cell.item.essential
     and cell.is_changed()
-    and cell.failed_saves < tries_per_turn
+    and cell.failed_saves < max_tries
 }
 
 fn Schedule.begin_save(edit self, candidate: Candidate) -> Action {
@@ -241,9 +241,9 @@ fn Schedule.begin_save(edit self, candidate: Candidate) -> Action {
 
 // The plan is made again before each save, with the time that's really left.
 fn Schedule.next_save(self, board: Dashboard, timings: Timings, now: MonotonicTime) -> Candidate? {
-  // While a changed essential item still has its turn, the next save is an essential one.
+  // While an essential change is waiting, the next save is an essential one.
   claim every cell in board.cells {
-    if cell.is_changed() and cell.item.essential and (@has_turn(cell.group) or @is_urgent(cell)) {
+    if cell.is_changed() and cell.item.essential and (@is_due(cell.group) or @is_urgent(cell)) {
       result is some(next)
         and next.is_essential
         and @turns.last_of(next.group) <= @turns.last_of(cell.group)
@@ -255,7 +255,7 @@ fn Schedule.next_save(self, board: Dashboard, timings: Timings, now: MonotonicTi
   }
 
   claim every cell in board.cells {
-    if cell.is_changed() and @has_turn(cell.group) and result is none {
+    if cell.is_changed() and @is_due(cell.group) and result is none {
       is_too_slow(cell.group, board, timings, time_left(@power, now))
     }
   }
@@ -285,22 +285,22 @@ pub fn Schedule.next_action(
     }
   }
 
-  // Whatever the power, nothing goes ahead of an essential change that still has its turn.
+  // Whatever the power, nothing goes ahead of an essential change whose group is still due.
   claim every cell in board.cells {
     if cell.item.essential and cell.is_changed() and tries_left(self, cell.group) > 0 {
       result is :save(next) and has_change(next.group, board, essential: true)
     }
   }
 
-  // Picking a save takes no turn away, and a new round gives every group its three tries.
+  // Picking a save takes no try away, and a new round gives every group its three tries.
   claim every group: Size {
     if result is :save(_) {
       tries_left(self, group) == 3
-        or (old @attempts is not none and tries_left(self, group) == tries_left(old self, group))
+        or (old @round is not none and tries_left(self, group) == tries_left(old self, group))
     }
   }
 
-  // A round is over, or isn't begun when it's due, only if each change that has a turn in it is
+  // A round is over, or isn't begun when it's due, only if each change that's due in it is
   // optional and isn't expected to fit before the deadline.
   claim every cell in board.cells {
     if result is not :save(_)
@@ -311,18 +311,18 @@ pub fn Schedule.next_action(
   }
 
   claim if result is :save(next) {
-    is_accurate(next, board, timings) and @attempts is not none and @has_picked
+    is_accurate(next, board, timings) and @round is not none and @has_picked
   }
 
   // Every save is part of a round, so an urgent change that comes between rounds begins one.
-  if @attempts is none and board.cells.any(cell => @is_urgent(cell)) { @begin_round(now) }
+  if @round is none and board.cells.any(cell => @is_urgent(cell)) { @begin_round(now) }
   if @next_save(board, timings, now) is some(candidate) { return @begin_save(candidate) }
   if now >= @next_round {
     @begin_round(now)
     if @next_save(board, timings, now) is some(candidate) { return @begin_save(candidate) }
   }
 
-  @attempts = none
+  @round = none
   if not is_marked and now >= @next_mark { return :mark }
 
   var until = @next_round

@@ -78,7 +78,7 @@ test "power that returns lifts the deadline, and the next warning starts over" {
   expect bench.save() == "odometer radio"
 }
 
-test "a save that's under way when the power changes leaves its group a turn in the new round" {
+test "a save that's under way when the power changes leaves its group due in the new round" {
   var bench = warned()
   :save(under_way) = bench.next() else panic("the odometer has changed")
   expect bench.schedule.restore_power(bench.now)

@@ -1,7 +1,6 @@
 // The order in which groups have had their turns in one warning. A turn is over once its group is
 // saved, or has failed three tries.
-
-pub const tries_per_turn = 3
+import ./tries { max_tries }
 
 pub type Turns {
   count: Int = 0,
@@ -26,13 +25,13 @@ pub spec fn tries_used(turns: Turns, group: Size) -> Int { turns.failed_tries.ge
 pub fn Turns.record_try(edit self, group: Size, succeeded: Bool) {
   claim follows(self, old self, group, succeeded)
 
-  tries = (@failed_tries.get(group) else 0) + 1
-  if succeeded or tries >= tries_per_turn {
+  tried = (@failed_tries.get(group) else 0) + 1
+  if succeeded or tried >= max_tries {
     @count += 1
     @latest[group] = @count
     @failed_tries[group] = 0
   } else {
-    @failed_tries[group] = tries
+    @failed_tries[group] = tried
   }
 }
 
