@@ -6,7 +6,7 @@ pub data Candidate {
   group: Size,
   is_essential: Bool,
   has_optional: Bool,
-  last_turn: Int = 0,  // its number in this warning, or 0 if the group has had none
+  last_turn: Int,  // its number in this warning, or 0 if the group has had none
   importance: u32,
   cost: Cost,
 }

@@ -1,9 +1,9 @@
 fn optional(group: Size, importance: u32, cost: Cost) -> Candidate {
-  Candidate { group, is_essential: false, has_optional: true, importance, cost }
+  Candidate { group, is_essential: false, has_optional: true, last_turn: 0, importance, cost }
 }
 
 fn essential(group: Size, importance: u32, cost: Cost, has_optional: Bool = false) -> Candidate {
-  Candidate { group, is_essential: true, has_optional, importance, cost }
+  Candidate { group, is_essential: true, has_optional, last_turn: 0, importance, cost }
 }
 
 fn chosen(time_left: Duration) -> List<Size> {

@@ -171,8 +171,8 @@ pub fn Schedule.should_give_way(
   others = @essential_groups_waiting(board).filter(group => group != saving.group)
   if not saving.is_essential { return @power != planned_under or not others.is_empty() }
   if not saving.has_optional { return false }
-  writes = others.map(group => candidate_for(group, board, timings))
-  writes.any(write => not write.has_optional and @turns.last_of(write.group) == 0)
+  writes = others.map(group => @candidate_for(group, board, timings))
+  writes.any(write => not write.has_optional and write.last_turn == 0)
     and plan.is_time_short(writes, deadline - now - rest)
 }
 
@@ -185,9 +185,7 @@ fn Schedule.essential_groups_waiting(self, board: Dashboard) -> List<Size> {
 
   var groups = List<Size>()
   for cell in board.cells {
-    if cell.item.essential and cell.is_changed() and (@is_due(cell.group) or @is_urgent(cell)) {
-      groups.push_unique(cell.group)
-    }
+    if cell.item.essential and @is_waiting(cell) { groups.push_unique(cell.group) }
   }
 
   groups
@@ -196,11 +194,12 @@ fn Schedule.essential_groups_waiting(self, board: Dashboard) -> List<Size> {
 // Plans the rest of this round.
 pub fn Schedule.steps(self, board: Dashboard, timings: Timings, now: MonotonicTime) -> List<Step> {
   claim every step in result {
-    is_accurate(step.candidate, board, timings) and @is_waiting(step.candidate.group, board)
+    is_accurate(step.candidate, board, timings)
+      and has_waiting_change(self, step.candidate.group, board)
   }
 
   claim every cell in board.cells {
-    if cell.is_changed() and cell.item.essential and @is_waiting(cell.group, board) {
+    if cell.item.essential and @is_waiting(cell) {
       result.first_where(step => step.is_chosen) is some(first)
         and first.candidate.is_essential
         and @turns.last_of(first.candidate.group) <= @turns.last_of(cell.group)
@@ -215,16 +214,19 @@ pub fn Schedule.steps(self, board: Dashboard, timings: Timings, now: MonotonicTi
     }
   }
 
-  waiting = candidates(board, timings)
-    .filter(candidate => @is_waiting(candidate.group, board))
-    .map(candidate => Candidate { ..candidate, last_turn: @turns.last_of(candidate.group) })
+  waiting = @candidates(board, timings)
   plan.choose(waiting, if @power is :fading(deadline) { deadline - now } else { forever })
 }
 
 fn Schedule.is_due(self, group: Size) -> Bool { @round is some(current) and current.is_due(group) }
 
-fn Schedule.is_waiting(self, group: Size, board: Dashboard) -> Bool {
-  @is_due(group) or board.cells.any(cell => cell.group == group and @is_urgent(cell))
+// Whether the item has a change that the rest of this round has to plan for.
+fn Schedule.is_waiting(self, cell: Cell) -> Bool {
+  cell.is_changed() and (@is_due(cell.group) or @is_urgent(cell))
+}
+
+spec fn has_waiting_change(schedule: Schedule, group: Size, board: Dashboard) -> Bool {
+  any cell in board.cells { cell.group == group and schedule.is_waiting(cell) }
 }
 
 fn Schedule.is_urgent(self, cell: Cell) -> Bool {
@@ -243,7 +245,7 @@ fn Schedule.begin_save(edit self, candidate: Candidate) -> Action {
 fn Schedule.next_save(self, board: Dashboard, timings: Timings, now: MonotonicTime) -> Candidate? {
   // While an essential change is waiting, the next save is an essential one.
   claim every cell in board.cells {
-    if cell.is_changed() and cell.item.essential and (@is_due(cell.group) or @is_urgent(cell)) {
+    if cell.item.essential and @is_waiting(cell) {
       result is some(next)
         and next.is_essential
         and @turns.last_of(next.group) <= @turns.last_of(cell.group)
@@ -251,7 +253,7 @@ fn Schedule.next_save(self, board: Dashboard, timings: Timings, now: MonotonicTi
   }
 
   claim if result is some(next) {
-    is_accurate(next, board, timings) and @is_waiting(next.group, board)
+    is_accurate(next, board, timings) and has_waiting_change(self, next.group, board)
   }
 
   claim every cell in board.cells {
@@ -331,15 +333,20 @@ pub fn Schedule.next_action(
   :wait(until)
 }
 
-// There's one for each group that has a change.
-fn candidates(board: Dashboard, timings: Timings) -> List<Candidate> {
-  claim every candidate in result { is_accurate(candidate, board, timings) }
+// There's one for each group that has a waiting change.
+fn Schedule.candidates(self, board: Dashboard, timings: Timings) -> List<Candidate> {
+  claim every candidate in result {
+    is_accurate(candidate, board, timings)
+      and has_waiting_change(self, candidate.group, board)
+      and candidate.last_turn == @turns.last_of(candidate.group)
+  }
+
   claim every later in 0..result.size {
     every earlier in 0..later { result[earlier].group != result[later].group }
   }
 
   claim every cell in board.cells {
-    if cell.is_changed() {
+    if @is_waiting(cell) {
       any candidate in result {
         candidate.group == cell.group and (candidate.is_essential or not cell.item.essential)
       }
@@ -349,21 +356,18 @@ fn candidates(board: Dashboard, timings: Timings) -> List<Candidate> {
   var groups = List<Size>()
   for at, cell in board.cells {
     invariant every seen in board.cells[..at] {
-      if seen.is_changed() { groups.has(seen.group) }
+      if @is_waiting(seen) { groups.has(seen.group) }
     }
 
-    invariant every group in groups {
-      board.cells.any(each => each.group == group and each.is_changed())
-    }
-
+    invariant every group in groups { has_waiting_change(self, group, board) }
     invariant every later in 0..groups.size {
       every earlier in 0..later { groups[earlier] != groups[later] }
     }
 
-    if cell.is_changed() { groups.push_unique(cell.group) }
+    if @is_waiting(cell) { groups.push_unique(cell.group) }
   }
 
-  groups.map(group => candidate_for(group, board, timings))
+  groups.map(group => @candidate_for(group, board, timings))
 }
 
 spec fn has_change(group: Size, board: Dashboard, essential: Bool) -> Bool {
@@ -411,8 +415,8 @@ spec fn is_accurate(candidate: Candidate, board: Dashboard, timings: Timings) ->
 }
 
 // Only the changed items count, toward a group's rank as well as its cost.
-fn candidate_for(group: Size, board: Dashboard, timings: Timings) -> Candidate {
-  claim result.group == group
+fn Schedule.candidate_for(self, group: Size, board: Dashboard, timings: Timings) -> Candidate {
+  claim result.group == group and result.last_turn == @turns.last_of(group)
   claim result.is_essential
     == board.cells.any(cell => cell.group == group and cell.is_changed() and cell.item.essential)
   claim result.has_optional == board.cells.any(
@@ -443,5 +447,6 @@ fn candidate_for(group: Size, board: Dashboard, timings: Timings) -> Candidate {
     }
   }
 
-  Candidate { group, is_essential, has_optional, importance, cost: timings.estimate(bytes) }
+  (last_turn, cost) = (@turns.last_of(group), timings.estimate(bytes))
+  Candidate { group, is_essential, has_optional, last_turn, importance, cost }
 }
