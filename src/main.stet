@@ -6,6 +6,7 @@ import ./dashboard
 import ./forget
 import ./report
 import ./saver
+import ./state_folder
 import ./store
 import ./update
 
@@ -39,9 +40,9 @@ UpdateOptions is cli.Cli
 claim never uses files except [
   files.read,
   io.lock,
-  store.create,
-  store.replace_items,
-  store.forget_items,
+  state_folder.create,
+  state_folder.replace_items,
+  state_folder.forget_items,
   store.open,
   store.Store.commit,
 ]
@@ -51,12 +52,12 @@ claim never uses saver.Saver.save except [saver.Saver.work]
 
 fn perform(command: Command) -> u8 {
   match command {
-    :init(folder, items) => store.create(folder.path(), catalog.parse(io.read(items.path())))
+    :init(folder, items) => state_folder.create(folder.path(), catalog.parse(io.read(items.path())))
     :run(folder, settings) => {
       failures = saver.run(folder.path(), settings.window, settings.interval)
       if not failures.is_empty() { return fail_with(failures) }
     }
-    :report(folder) => for line in report.lines(store.inspect(folder.path())) {
+    :report(folder) => for line in report.lines(state_folder.inspect(folder.path())) {
       Console.print(line)
     }
     :update(folder, items, options) => {
@@ -79,17 +80,17 @@ fn fail_with(messages: [Text]) -> u8 {
 }
 
 fn update_items(folder: Path, list: [catalog.Listed], options: UpdateOptions) {
-  claim before store.replace_items(_, _, allows_loss) {
+  claim before state_folder.replace_items(_, _, allows_loss) {
     not options.dry_run and allows_loss == options.allow_loss
   }
 
-  claim before Console.print(_) { options.dry_run or store.replace_items returned _ }
-  claim never uses files except [files.read, io.lock, store.replace_items]
+  claim before Console.print(_) { options.dry_run or state_folder.replace_items returned _ }
+  claim never uses files except [files.read, io.lock, state_folder.replace_items]
 
   decided = if options.dry_run {
-    update.decide(store.inspect(folder), list, options.allow_loss)
+    update.decide(state_folder.inspect(folder), list, options.allow_loss)
   } else {
-    store.replace_items(folder, list, options.allow_loss)
+    state_folder.replace_items(folder, list, options.allow_loss)
   }
 
   for line in decided.lines { Console.print(line) }
@@ -97,9 +98,9 @@ fn update_items(folder: Path, list: [catalog.Listed], options: UpdateOptions) {
 }
 
 fn forget_items(folder: Path, names: [Text]) {
-  claim before Console.print(_) { store.forget_items returned _ }
+  claim before Console.print(_) { state_folder.forget_items returned _ }
 
-  for line in store.forget_items(folder, names).lines { Console.print(line) }
+  for line in state_folder.forget_items(folder, names).lines { Console.print(line) }
 }
 
 fn main() -> u8 {

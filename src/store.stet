@@ -1,138 +1,14 @@
-// The folder that holds the state file.
-import file_details
-import file_trees
+// The state file, as a running saver keeps it open and saves in it.
 import io
 import system
-import ./catalog { Item, Listed }
 import ./dashboard { Change }
-import ./forget { Wipe }
-import ./image { Contents, Image, Index, Layout, Restored }
+import ./image { Image, Index, Layout, Restored }
+import ./state_folder
 import ./timings { Timings, piece_bytes }
-import ./update { Update }
 
-// Long enough for a report, or a saver that has just been killed, to let go of the folder.
-const lock_wait = 2s
 const probes = 3
 
-fn state_path(folder: Path) -> Path { "{folder}/state" }
-
-// Never replaces a state file, since that would reset the odometer.
-pub fn create(folder: Path, items: [Item]) {
-  claim never uses files except [io.make_folders, io.save_new]
-
-  io.make_folders(folder)
-  io.save_new(state_path(folder), Image.new(Contents.unset(items)).file)
-}
-
-pub fn inspect(folder: Path) -> Restored {
-  _lock = io.lock("{folder}/", lock_wait, shared: true)
-  read_state(state_path(folder))
-}
-
-// Commands take turns by the lock of the folder that they're given. A link could lead to a file in
-// another folder, which has a lock of its own.
-fn read_state(path: Path) -> Restored {
-  if io.stat_no_follow(path)?.kind == :link { fail io.error(path, :link) }
-  image.restore(io.read(path))
-}
-
-// Gives the state a new list of items. A whole new file is renamed over the old one, so a cut
-// leaves one or the other. That's done even if nothing differs, since what was read may not be
-// synced.
-pub fn replace_items(folder: Path, list: [Listed], allows_loss: Bool) -> Update {
-  // All that's written is a whole file of what was decided for the state that was read.
-  claim before io.save(_, saved, _) {
-    last image.restore returned found
-      and last update.decide(given, given_list, allowed) returned next
-      and given == found
-      and given_list == list
-      and allowed == allows_loss
-      and last Image.new(contents) returned fresh
-      and contents == next.contents
-      and fresh.index.entries == contents.entries
-      and image.holds(saved, fresh.layout, fresh.index, contents.values)
-  }
-
-  claim io.save.calls.size <= 1
-  claim succeeds == io.save(durable: true) returned _
-  claim never uses files except [files.read, io.lock, io.save]
-
-  _lock = io.lock("{folder}/", lock_wait)
-  path = state_path(folder)
-  restored = read_state(path)
-  decided = update.decide(restored, list, allows_loss)
-  io.save(path, Image.new(decided.contents).file)
-  decided
-}
-
-// Unsets the named items. Their earlier values are in the file's spare places, so a whole new file
-// is renamed over it, even if the items are already unset.
-pub fn forget_items(folder: Path, names: [Text]) -> Wipe {
-  // All that's written is a file that's made afresh from what was decided for the state that was
-  // read.
-  claim before io.save(_, saved, _) {
-    last image.restore returned found
-      and last forget.decide(given, given_names) returned next
-      and given == found
-      and given_names == names
-      and last Image.new(contents) returned fresh
-      and contents == next.contents
-      and saved == fresh.file
-  }
-
-  claim before io.save(_, _, _) {
-    check_no_backup returned _ and remove_unfinished_copies returned _
-  }
-
-  claim before io.remove(_, _) { forget.decide returned _ and check_no_backup returned _ }
-  claim io.save.calls.size <= 1
-  claim succeeds == io.save(durable: true) returned _
-  claim never uses files except [files.read, io.lock, io.remove, io.save]
-
-  _lock = io.lock("{folder}/", lock_wait)
-  path = state_path(folder)
-  restored = read_state(path)
-  decided = forget.decide(restored, names)
-  check_no_backup(folder)
-  remove_unfinished_copies(folder)
-  io.save(path, Image.new(decided.contents).file)
-  decided
-}
-
-pub data SeveralStates { names: List<Text> }
-
-SeveralStates is Shown {
-  fn text(self) -> LogLine {
-    "a backup would keep the values, so move it away first. The state files are {@names.join(", ")}"
-  }
-}
-
-// A backup in the folder would keep the forgotten values, but isn't this program's to remove.
-fn check_no_backup(folder: Path) {
-  names = io.list_names(folder)
-    .filter(name => not is_unfinished_copy(name) and is_state_file("{folder}/{name}"))
-  if names.size > 1 { fail SeveralStates { names } }
-}
-
-fn is_state_file(path: Path) -> Bool {
-  if file_details.metadata(path, follow: false)?.kind != :file { return false }
-  file = io.open(path)
-  image.has_header(size => file.read_exact(0, size))
-}
-
-// A save that's cut short leaves a hidden copy. The next save removes only the usual one, and says
-// nothing if it can't.
-fn remove_unfinished_copies(folder: Path) {
-  for name in io.list_names(folder) {
-    if is_unfinished_copy(name) { io.remove("{folder}/{name}") }
-  }
-}
-
-fn is_unfinished_copy(name: Str) -> Bool {
-  name.starts_with(".state.") and file_trees.is_unfinished(name)
-}
-
-// The state file, open for saving. `index` is the last one that's known to be on the disk.
+// `index` is the last one that's known to be on the disk.
 pub type Store {
   path: Path,
   lock: io.Lock,
@@ -158,9 +34,9 @@ pub fn open(folder: Path) -> (Store, Restored) {
 
   claim never uses files except [files.read, io.lock, io.save, io.open_to_write, Store.probe]
 
-  lock = io.lock("{folder}/", lock_wait)
-  path = state_path(folder)
-  restored = read_state(path)
+  lock = io.lock("{folder}/", state_folder.lock_wait)
+  path = state_folder.state_path(folder)
+  restored = state_folder.read_state(path)
 
   // After a kill or a failed sync, what was just read may be only in the kernel's cache. A new copy
   // is surely on the disk, and has all its blocks allocated before any warning.

@@ -1,5 +1,7 @@
 import clock { FakeRandom }
 import system { FakeDisk }
+import ./catalog { Item }
+import ./state_folder { create, inspect }
 
 with Fs, Disk, FileInfo, FileControl = FakeDisk.new(), Random = FakeRandom.new()
 
