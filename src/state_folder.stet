@@ -8,7 +8,7 @@ import ./image { Contents, Image, Restored }
 import ./update { Update }
 
 // Long enough for a report, or a saver that has just been killed, to let go of the folder.
-pub const lock_wait = 2s
+const lock_wait = 2s
 
 pub fn state_path(folder: Path) -> Path { "{folder}/state" }
 
@@ -20,17 +20,20 @@ pub fn create(folder: Path, items: [Item]) {
   io.save_new(state_path(folder), Image.new(Contents.unset(items)).file)
 }
 
-pub fn inspect(folder: Path) -> Restored {
-  _lock = io.lock("{folder}/", lock_wait, shared: true)
-  read_state(state_path(folder))
+// Every command that reads a state begins here. It keeps the others out for as long as it holds the
+// lock, though those that only read may share that.
+pub fn lock_and_read(folder: Path, shared: Bool = false) -> (io.Lock, Restored) {
+  // Without the slash, a missing folder would be created as an empty file, and that would be
+  // locked.
+  lock = io.lock("{folder}/", lock_wait, shared)
+
+  // A link could lead to a file in another folder, which has a lock of its own.
+  path = state_path(folder)
+  if io.stat_no_follow(path)?.kind == :link { fail io.error(path, :link) }
+  (lock, image.restore(io.read(path)))
 }
 
-// Commands take turns by the lock of the folder that they're given. A link could lead to a file in
-// another folder, which has a lock of its own.
-pub fn read_state(path: Path) -> Restored {
-  if io.stat_no_follow(path)?.kind == :link { fail io.error(path, :link) }
-  image.restore(io.read(path))
-}
+pub fn inspect(folder: Path) -> Restored { lock_and_read(folder, shared: true).1 }
 
 // Gives the state a new list of items. A whole new file is renamed over the old one, so a cut
 // leaves one or the other. That's done even if nothing differs, since what was read may not be
@@ -53,11 +56,9 @@ pub fn replace_items(folder: Path, list: [Listed], allows_loss: Bool) -> Update 
   claim succeeds == io.save(durable: true) returned _
   claim never uses files except [files.read, io.lock, io.save]
 
-  _lock = io.lock("{folder}/", lock_wait)
-  path = state_path(folder)
-  restored = read_state(path)
+  (_lock, restored) = lock_and_read(folder)
   decided = update.decide(restored, list, allows_loss)
-  io.save(path, Image.new(decided.contents).file)
+  io.save(state_path(folder), Image.new(decided.contents).file)
   decided
 }
 
@@ -85,13 +86,11 @@ pub fn forget_items(folder: Path, names: [Text]) -> Wipe {
   claim succeeds == io.save(durable: true) returned _
   claim never uses files except [files.read, io.lock, io.remove, io.save]
 
-  _lock = io.lock("{folder}/", lock_wait)
-  path = state_path(folder)
-  restored = read_state(path)
+  (_lock, restored) = lock_and_read(folder)
   decided = forget.decide(restored, names)
   check_no_backup(folder)
   remove_unfinished_copies(folder)
-  io.save(path, Image.new(decided.contents).file)
+  io.save(state_path(folder), Image.new(decided.contents).file)
   decided
 }
 

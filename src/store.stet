@@ -6,7 +6,7 @@ import ./image { Image, Index, Layout, Restored }
 import ./state_folder
 import ./timings { Timings, piece_bytes }
 
-const probes = 3
+const trial_writes_per_size = 3
 
 // `index` is the last one that's known to be on the disk.
 pub type Store {
@@ -32,11 +32,16 @@ pub fn open(folder: Path) -> (Store, Restored) {
       and image.holds(saved, result.0.layout, result.0.index, result.1.contents.values)
   }
 
-  claim never uses files except [files.read, io.lock, io.save, io.open_to_write, Store.probe]
+  claim never uses files except [
+    files.read,
+    io.lock,
+    io.save,
+    io.open_to_write,
+    Store.make_trial_writes,
+  ]
 
-  lock = io.lock("{folder}/", state_folder.lock_wait)
+  (lock, restored) = state_folder.lock_and_read(folder)
   path = state_folder.state_path(folder)
-  restored = state_folder.read_state(path)
 
   // After a kill or a failed sync, what was just read may be only in the kernel's cache. A new copy
   // is surely on the disk, and has all its blocks allocated before any warning.
@@ -45,12 +50,12 @@ pub fn open(folder: Path) -> (Store, Restored) {
 
   file = io.open_to_write(path, create: false)
   var store = Store { path, lock, file, layout: fresh.layout, index: fresh.index }
-  store.probe()
+  store.make_trial_writes()
   (store, restored)
 }
 
 // Times some writes to a spare side, so that even the first warning has measurements to go by.
-fn Store.probe(edit self) {
+fn Store.make_trial_writes(edit self) {
   claim before io.File.write_at(_, at, data) {
     image.is_spare(old @layout, old @index, at, data.size)
   }
@@ -62,7 +67,7 @@ fn Store.probe(edit self) {
   pair = @layout.values[largest]
   for size in [1, min(pair.side_bytes, piece_bytes)] {
     filler = List.filled(size, u8(0xa5))
-    for _ in 0..probes {
+    for _ in 0..trial_writes_per_size {
       began = Clock.monotonic()
       @file.write_at(pair.offset(@index.entries[largest].spare_side()), filler)
       sync_data(@file)
@@ -183,7 +188,8 @@ spec fn is_written(offset: Int) -> Bool {
 }
 
 // A save builds on the last one, so it would be lost in a file that has been moved, cut short or
-// replaced, as by a backup or a link. The folder's lock keeps out only other savers.
+// replaced, as by a backup or a link. The folder's lock keeps out this program's other commands,
+// but not other programs.
 fn Store.check_file(self) {
   found = io.stat_no_follow(@path) else fail io.error(@path, :missing)
   encoded = @index.encode()
