@@ -5,22 +5,26 @@ import ./report
 
 pub data Wipe { contents: Contents, lines: List<Text> }
 
-pub type Refusal = unknown(Text) | counter(Text)
+pub type Refusal =
+  | unknown(Text)
+  | counter(Text)
+  | left_out(List<Text>)  // the relatives that have a value, and weren't named
+  | backup(List<Text>)    // the names of all the state files in the folder
 
-Refusal is Shown {
-  fn text(self) -> LogLine {
-    match self {
-      :unknown(name) => "there's no item named {name}"
-      :counter(name) => "{name} is a counter with a value, and can't be forgotten"
+pub fn Refusal.lines(self) -> List<Text> {
+  // A LogLine quotes odd text, which a mistyped name or a file's name may be.
+  line: LogLine = match self {
+    :unknown(name) => "there's no item named {name}"
+    :counter(name) => "{name} is a counter with a value, and can't be forgotten"
+    :backup(files) => {
+      listed = files.join(", ")
+      "a backup would keep the values, so move it away first. The state files are {listed}"
     }
+    :left_out(names) =>
+      return names.map(name => "{name} is related and has a value, so it can't be left out")
   }
-}
 
-// The relatives that have a value, and weren't named.
-pub data LeftOut { names: List<Text> }
-
-pub fn LeftOut.lines(self) -> List<Text> {
-  @names.map(name => "{name} is related and has a value, so it can't be left out")
+  ["{line}"]
 }
 
 pub fn decide(restored: Restored, names: [Text]) -> Wipe {
@@ -69,7 +73,7 @@ pub fn decide(restored: Restored, names: [Text]) -> Wipe {
   stored = restored.contents
   for name in names { check(name, stored) }
   left_out = relatives_left_out(stored, names)
-  if not left_out.is_empty() { fail LeftOut { names: left_out } }
+  if not left_out.is_empty() { fail Refusal.left_out(left_out) }
 
   forgotten = stored.items.filter(item => names.has(item.name))
   Wipe {

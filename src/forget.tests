@@ -36,7 +36,7 @@ test "other items, and relatives that are unset, keep their values, times and ma
 
 test "a relative with a value, current or older, can't be left out, even for an unset item" {
   restored = car(["9", each("1", ""), "", "2"], older: each([], ["odometer"]))
-  expect decide(restored, ["radio", "trip"]) fails LeftOut { names: ["odometer"] }
+  expect decide(restored, ["radio", "trip"]) fails :left_out(["odometer"])
 }
 
 test "one unknown name, or one counter with a value, refuses the whole request" {

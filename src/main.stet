@@ -66,8 +66,8 @@ fn perform(command: Command) -> u8 {
         return fail_with(refused.lines())
       }
     }
-    :forget(folder, names) => forget_items(folder.path(), names) catch forget.LeftOut(left_out) {
-      return fail_with(left_out.lines())
+    :forget(folder, names) => forget_items(folder.path(), names) catch forget.Refusal(refusal) {
+      return fail_with(refusal.lines())
     }
   }
 

@@ -1,8 +1,7 @@
 // The commands on the whole folder that holds a state file.
-import file_details
-import file_trees
 import io
 import ./catalog { Item, Listed }
+import ./copies
 import ./forget { Wipe }
 import ./image { Contents, Image, Restored }
 import ./update { Update }
@@ -78,51 +77,21 @@ pub fn forget_items(folder: Path, names: [Text]) -> Wipe {
   }
 
   claim before io.save(_, _, _) {
-    check_no_backup returned _ and remove_unfinished_copies returned _
+    copies.check_no_backup returned _ and copies.remove_unfinished returned _
   }
 
-  claim before io.remove(_, _) { forget.decide returned _ and check_no_backup returned _ }
+  claim before io.remove(_, _) {
+    forget.decide returned _ and copies.check_no_backup returned _
+  }
+
   claim io.save.calls.size <= 1
   claim succeeds == io.save(durable: true) returned _
   claim never uses files except [files.read, io.lock, io.remove, io.save]
 
   (_lock, restored) = lock_and_read(folder)
   decided = forget.decide(restored, names)
-  check_no_backup(folder)
-  remove_unfinished_copies(folder)
+  copies.check_no_backup(folder)
+  copies.remove_unfinished(folder)
   io.save(state_path(folder), Image.new(decided.contents).file)
   decided
-}
-
-pub data SeveralStates { names: List<Text> }
-
-SeveralStates is Shown {
-  fn text(self) -> LogLine {
-    "a backup would keep the values, so move it away first. The state files are {@names.join(", ")}"
-  }
-}
-
-// A backup in the folder would keep the forgotten values, but isn't this program's to remove.
-fn check_no_backup(folder: Path) {
-  names = io.list_names(folder)
-    .filter(name => not is_unfinished_copy(name) and is_state_file("{folder}/{name}"))
-  if names.size > 1 { fail SeveralStates { names } }
-}
-
-fn is_state_file(path: Path) -> Bool {
-  if file_details.metadata(path, follow: false)?.kind != :file { return false }
-  file = io.open(path)
-  image.has_header(size => file.read_exact(0, size))
-}
-
-// A save that's cut short leaves a hidden copy. The next save removes only the usual one, and says
-// nothing if it can't.
-fn remove_unfinished_copies(folder: Path) {
-  for name in io.list_names(folder) {
-    if is_unfinished_copy(name) { io.remove("{folder}/{name}") }
-  }
-}
-
-fn is_unfinished_copy(name: Str) -> Bool {
-  name.starts_with(".state.") and file_trees.is_unfinished(name)
 }
