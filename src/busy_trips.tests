@@ -7,7 +7,7 @@ import server/scenarios {
 import ./commands { number, with_items, without_time }
 import ./fixtures
 import ./timings { piece_bytes }
-import ./source { InputKind }
+import ./reader { InputKind }
 
 with scenarios, InputKind = fixtures.Pipe {}
 

@@ -2,7 +2,7 @@ import format { Flat }
 import ./catalog { Item, Listed, Name }
 import ./dashboard { Change, Dashboard }
 import ./image { Contents, Index }
-import ./source { InputKind }
+import ./reader { InputKind }
 
 pub const example_items: [u8] = embed "../example/items.json"
 

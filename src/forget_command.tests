@@ -7,7 +7,7 @@ import ./commands {
   damage, expect_failure, leave_free, printed, report, saver_with, with_saved_car,
 }
 import ./fixtures { example_items }
-import ./source { InputKind }
+import ./reader { InputKind }
 
 with scenarios, InputKind = fixtures.Pipe {}
 

@@ -6,7 +6,7 @@ import server/scenarios {
 }
 import ./commands { drive, expect_failure, with_car, with_items }
 import ./fixtures { example_items }
-import ./source { InputKind }
+import ./reader { InputKind }
 
 with scenarios, InputKind = fixtures.Pipe {}
 

@@ -3,7 +3,7 @@
 import server/scenarios { CommandResult, read_file_bytes, run_command, write_file }
 import ./commands { expect_failure, printed, report, with_car, with_items }
 import ./fixtures { example_items }
-import ./source { InputKind }
+import ./reader { InputKind }
 
 with scenarios, InputKind = fixtures.Pipe {}
 

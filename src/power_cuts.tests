@@ -5,7 +5,7 @@ import server/scenarios {
 }
 import ./commands { number, report, with_items }
 import ./fixtures
-import ./source { InputKind }
+import ./reader { InputKind }
 
 with scenarios, InputKind = fixtures.Pipe {}
 

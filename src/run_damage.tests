@@ -2,7 +2,7 @@
 import server/scenarios { CommandResult, read_file_bytes, run_command }
 import ./commands { damage, expect_failure, with_car }
 import ./fixtures
-import ./source { InputKind }
+import ./reader { InputKind }
 
 with scenarios, InputKind = fixtures.Pipe {}
 

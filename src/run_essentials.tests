@@ -5,7 +5,7 @@ import ./commands {
   slow_syncs_to_15ms, story, with_car, with_items, with_related_route,
 }
 import ./fixtures
-import ./source { InputKind }
+import ./reader { InputKind }
 
 with scenarios, InputKind = fixtures.Pipe {}
 

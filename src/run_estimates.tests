@@ -2,7 +2,7 @@
 import server/scenarios { HostProcess, power_loss, set_disk_fault, start_command, wait }
 import ./commands { await_output, await_syncs, saver_with, story, watch_for, watch_until, with_car }
 import ./fixtures
-import ./source { InputKind }
+import ./reader { InputKind }
 
 with scenarios, InputKind = fixtures.Pipe {}
 

@@ -2,7 +2,7 @@
 import server/scenarios { power_loss, run_command, start_command, wait }
 import ./commands { await_output, next_start, report, saver_with, story, with_car }
 import ./fixtures
-import ./source { InputKind }
+import ./reader { InputKind }
 
 with scenarios, InputKind = fixtures.Pipe {}
 

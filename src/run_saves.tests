@@ -8,7 +8,7 @@ import ./commands {
   with_car, with_saved_car,
 }
 import ./fixtures
-import ./source { InputKind }
+import ./reader { InputKind }
 
 with scenarios, InputKind = fixtures.Pipe {}
 

@@ -3,7 +3,7 @@ import unix
 import server/scenarios { HostProcess, power_loss, wait }
 import ./commands { busy_saver, next_start, saver_with, slow_syncs_to_15ms, story, with_car }
 import ./fixtures
-import ./source { InputKind }
+import ./reader { InputKind }
 
 with scenarios, InputKind = fixtures.Pipe {}
 

@@ -3,7 +3,7 @@ import system { Stdin }
 import server/scenarios { power_loss, run_command, set_disk_fault, start_command, wait }
 import ./commands { await_output, busy_saver, drive, next_start, saver_with, with_car }
 import ./fixtures
-import ./source { InputKind }
+import ./reader { InputKind }
 
 with scenarios, InputKind = fixtures.Pipe {}
 

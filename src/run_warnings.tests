@@ -5,7 +5,7 @@ import ./commands {
   with_car, with_items,
 }
 import ./fixtures
-import ./source { InputKind }
+import ./reader { InputKind }
 
 with scenarios, InputKind = fixtures.Pipe {}
 

@@ -5,11 +5,13 @@ import sockets
 import tasks
 import ./dashboard { Dashboard }
 import ./image
-import ./inbox { Ending }
+import ./inbox { Ending, Inbox }
 import ./outbox { say }
 import ./plan { Candidate }
+import ./reader
 import ./report
 import ./schedule { Power, Schedule }
+import ./signals
 import ./store { Store }
 
 // What has been taken in. Like acknowledgments, refusals are printed only between saves.
@@ -35,8 +37,8 @@ type Saver {
 // Runs until it's told to stop. Returns a message for each thing that went wrong.
 pub fn run(folder: Path, window: Duration, interval: Duration) -> List<Text> {
   sockets.receive_signals(
-    inbox.signal_kinds,
-    signals => tasks.cancel_when(
+    signals.handled,
+    queue => tasks.cancel_when(
       () => {
         var saver = Saver.start(folder, window, interval)
         saver.work()
@@ -44,7 +46,7 @@ pub fn run(folder: Path, window: Duration, interval: Duration) -> List<Text> {
         saver.failures()
       },
       () => {
-        _ = tasks.all(() => inbox.listen(signals), inbox.read_lines, outbox.print_lines)
+        _ = tasks.all(() => signals.listen(queue), reader.read_lines, outbox.print_lines)
       },
     ),
   )
@@ -97,7 +99,7 @@ fn Saver.work(edit self) {
 
         // What a warning left out can still be saved if the power lasts, so a stop waits to see.
         if @intake.ending is not none and (@schedule.power is :steady or @is_all_saved()) { return }
-        inbox.wait(until)
+        inbox.wait_for_news(until)
       }
     }
   }
@@ -109,7 +111,7 @@ fn follow_power(edit schedule: Schedule) {
     say("power outlasted the warning")
   }
 
-  for signal in inbox.collect_signals() {
+  for signal in Inbox.pop_signals() {
     match signal {
       :warning(at, may_be_back) => {
         if schedule.is_past_deadline(at) {
@@ -161,7 +163,7 @@ fn Saver.failures(self) -> List<Text> {
 fn Intake.take_input(edit self, edit board: Dashboard, edit schedule: Schedule) {
   claim dashboard.has_moved_on(board, old board)
 
-  input = inbox.collect_input()
+  input = Inbox.pop_input()
   for line in input.lines {
     invariant dashboard.has_moved_on(board, old board)
 

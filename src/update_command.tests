@@ -9,7 +9,7 @@ import ./commands {
   damage, expect_failure, leave_free, printed, report, saver_with, saves, with_saved_car,
 }
 import ./fixtures { example_items, listed }
-import ./source { InputKind }
+import ./reader { InputKind }
 
 with scenarios, InputKind = fixtures.Pipe {}
 

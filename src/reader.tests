@@ -1,7 +1,6 @@
 import sim
-import system { Stdin }
 import ./fixtures { Pipe }
-import ./source { InputKind }
+import ./inbox { Ending }
 
 // An input that hands over one piece in each read, as a terminal or a packet socket does.
 shared type Pieces { waiting: Deque<List<u8>> = Deque() }
@@ -40,8 +39,8 @@ fn receive_all() -> (List<Int>, Ending?) {
   var readings = List<Int>(), ending: Ending? = none
   _ = tasks.all(
     () => while ending is none {
-      wait(Clock.monotonic() + 1s)
-      input = collect_input()
+      inbox.wait_for_news(Clock.monotonic() + 1s)
+      input = Inbox.pop_input()
       for line in input.lines {
         readings.push(if line is :members([member]) { member.value.to_int() else -1 } else { -1 })
       }
