@@ -26,7 +26,10 @@ default Inbox = Arrivals {}
 
 pub type Ending = stopped | input_failed(io.Error)
 
+// `may_be_back` is true if the warning before this one came together with a return of power, and no
+// return has come since. Their order is unknown, so the power may have been back all along.
 pub type PowerSignal = warning(MonotonicTime, may_be_back: Bool) | restored(MonotonicTime)
+
 pub data Input { lines: List<Frozen<Line>> = [], bytes: Int = 0, ending: Ending? = none }
 
 type Arrivals {

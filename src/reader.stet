@@ -8,24 +8,19 @@ import system { Stdin }
 import tasks
 import ./dashboard { Line }
 import ./inbox { Inbox }
+import ./stop { StopLimits }
 
 const long_line_bytes = 4096
 const max_read_bytes = 1 << 20  // `Stdin.read_into` takes no more, however large its buffer.
-
-// After a stop signal, it reads enough to empty the largest pipe, and waits a few times for input
-// that's still on its way. Both are limited, so that a dashboard that goes on sending, quickly or
-// slowly, can't put off the stop.
-const last_bytes = 1 << 20
-const last_waits = 16
-const last_wait = 10ms
 
 // Only this ends the input, so no line can come after the end.
 pub fn read_lines() {
   claim never uses Log  // It would stop every task while standard error is full.
 
-  var lines = streams.LineReader.new(system.no_limit), feed = Feed { source: Source.new() }
+  var lines = streams.LineReader.new(system.no_limit)
+  var source = Source.new(), limits = StopLimits.new()
   {
-    while lines.next(() => feed.next_chunk()) {
+    while lines.next(() => next_chunk(edit source, edit limits)) {
       if not inbox.wait_for_room() { return }
       line = parse(lines.line()) else return
       Inbox.add_line(line, lines.line().size)
@@ -46,36 +41,15 @@ fn parse(text: [u8]) -> Frozen<Line>? {
   cores.compute(() => Frozen.of(dashboard.parse(text)))
 }
 
-// Standard input, with what's left of a stop's limits.
-type Feed { source: Source, bytes_left: Int = last_bytes, waits_left: Int = last_waits }
-
 // A stop signal can overtake lines that were sent before it, so it ends the input only after them.
-fn Feed.next_chunk(edit self) -> List<u8>? {
+fn next_chunk(edit source: Source, edit limits: StopLimits) -> List<u8>? {
   if not Inbox.is_stopping() {
     {
-      return tasks.cancel_when(() => @source.read(), () => inbox.wait_for_stop())
+      return tasks.cancel_when(() => source.read(), () => inbox.wait_for_stop())
     } catch io.Error { reason: :canceled, .. } {}
   }
 
-  if @bytes_left <= 0 { return none }
-  var chunk = @read_within(0s)
-  if chunk is none and @waits_left > 0 {
-    @waits_left -= 1
-    chunk = @read_within(last_wait)
-  }
-
-  if chunk is some(bytes) { @bytes_left -= bytes.size }
-  chunk
-}
-
-// Unlike a deadline, which may pass before the read begins, this always gets what's already there.
-fn Feed.read_within(edit self, limit: Duration) -> List<u8>? {
-  tasks.cancel_when(
-    () => @source.read(),
-    () => { _ = tasks.sleep(limit) },
-  ) catch io.Error { reason: :canceled, .. } {
-    none
-  }
+  limits.next_chunk(time => source.read_within(time))
 }
 
 pub port InputKind {
@@ -101,6 +75,19 @@ fn Source.new() -> Source {
 // Returns none at the end of the input.
 fn Source.read(edit self) -> List<u8>? {
   if edit self is :packets(buffer) { read_packet(edit buffer) } else { io.read_stdin_chunk() }
+}
+
+// Unlike a deadline, which may pass before the read begins, this always gets what's already there,
+// even within 0s. That works only because a read of waiting input doesn't yield, so it's over
+// before the sleep begins. Stet's docs don't promise that, so `stop_saves_waiting_lines` in
+// test/inputs.py checks it on the built program, with each kind of input.
+fn Source.read_within(edit self, time: Duration) -> List<u8>? {
+  tasks.cancel_when(
+    () => @read(),
+    () => { _ = tasks.sleep(time) },
+  ) catch io.Error { reason: :canceled, .. } {
+    none
+  }
 }
 
 // Linux drops what a read has no room for, so a packet that fills the buffer may have been cut.

@@ -114,6 +114,8 @@ fn follow_power(edit schedule: Schedule) {
   for signal in Inbox.pop_signals() {
     match signal {
       :warning(at, may_be_back) => {
+        // If the last warning may have been over as soon as it came, this one mustn't pass for its
+        // repeat. So the power is first taken to have returned, and this one gets a whole window.
         if schedule.is_past_deadline(at) {
           say("power outlasted the warning")
         } else if may_be_back and schedule.restore_power(at) {

@@ -7,7 +7,7 @@ pub const handled: List<unix.SignalKind> = [:pwr, :usr1, :term, :int, :hup]
 
 // Signals that wait together have no order, and their repeats are merged. So a warning and a return
 // that are found together are taken as a new warning, though the power may be back. The warning
-// after that is then a new one too.
+// after that is told so by `may_be_back`, which has the saver take it as a new one too.
 pub fn listen(queue: sockets.SignalQueue) {
   var may_be_back = false
   while queue.next() is some(first) {

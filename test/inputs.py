@@ -60,6 +60,7 @@ def reading(number):
 
 
 def stop_saves_waiting_lines(kind, stop):
+    """Guards `Source.read_within`, since 100 reads are more than a stop may wait for."""
     with new_car(kind) as (saver, dashboard):
         # The saver is held still, so that every line is waiting when it sees the signal.
         saver.send_signal(signal.SIGSTOP)
