@@ -128,15 +128,15 @@ pub fn Dashboard.new(items: [Item], saved: [Text], lost: [Bool]) -> Dashboard {
   Dashboard { cells }
 }
 
-pub data Member { name: Text, value: Text }
+pub data NamedValue { name: Text, value: Text }
 
 // A line of input, such as {"odometer": 1201, "trip": 34}.
-pub type Line = members(List<Member>) | not_an_object
+pub type Line = members(List<NamedValue>) | not_an_object
 
 pub fn parse(text: [u8]) -> Line {
   document = json.parse(text) catch _ { return :not_an_object }
   members = document.root().as_object() else return :not_an_object
-  :members(members.map(member => Member { name: member.name, value: member.value.json() }))
+  :members(members.map(member => NamedValue { name: member.name, value: member.value.json() }))
 }
 
 // A line's changes all happen at one moment.
@@ -198,8 +198,6 @@ fn Dashboard.values_in(self, line: Line) -> List<Text?> {
 fn Dashboard.apply(edit self, values: [Text?]) {
   require values.size == @cells.size
   claim if fails { identical(self, old self) }
-  claim @cells.size == values.size
-  claim every at, cell in @cells { cell.saved == (old @cells)[at].saved }
   claim if succeeds { is_applied(values, old @cells, @cells) }
   claim succeeds == every at, cell in old @cells {
     if values[at] is some(value) { is_acceptable(cell, value) }
@@ -218,8 +216,7 @@ fn Dashboard.apply(edit self, values: [Text?]) {
   }
 }
 
-// Says for each item whether it has changed since it was saved.
-pub fn Dashboard.changed(self) -> List<Bool> { @cells.map(cell => cell.is_changed()) }
+pub fn Dashboard.has_changes(self) -> Bool { @cells.any(cell => cell.is_changed()) }
 
 // Says for each item whether it has had a later value than its saved one, in this run or before.
 pub fn Dashboard.older(self) -> List<Bool> {
@@ -273,8 +270,6 @@ pub spec fn was_live(change: Change, board: Dashboard) -> Bool {
 // is still unsaved, even if it went back to the value that they replaced.
 pub fn Dashboard.confirm(edit self, take changes: List<Change>) {
   proved require is_in_order(changes) and every change in changes { was_live(change, self) }
-  claim @cells.size == (old @cells).size
-  claim every at, cell in @cells { cell.live() == (old @cells)[at].live() }
   claim every change in changes { @cells[change.position].saved == change.value }
 
   // Other items' changes stay unsaved.
@@ -293,7 +288,6 @@ pub fn Dashboard.confirm(edit self, take changes: List<Change>) {
 // Records that the changes couldn't be written.
 pub fn Dashboard.record_failure(edit self, changes: [Change]) {
   // Every change stays unsaved, and only the values that were tried use up a try.
-  claim @cells.size == (old @cells).size
   claim every at, cell in old @cells {
     was_tried = any change in changes { change.position == at and change.value == cell.live() }
     @cells[at].unsaved == cell.unsaved

@@ -17,7 +17,7 @@ test "an item that goes back to its saved value is unchanged" {
   board.confirm(board.changes_in(7))
   board.apply_line(parse(`{"radio": 2}`))
   board.apply_line(parse(`{"radio": 1}`))
-  expect not board.changed().has(true)
+  expect not board.has_changes()
 }
 
 test "an item that changes during its save stays unsaved, with all of its tries" {

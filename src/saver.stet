@@ -152,7 +152,7 @@ fn Saver.is_all_saved(self) -> Bool {
   claim result == (@is_marked() and every cell in @board.cells { cell.live() == cell.saved })
   claim if result { is_report_true(self) }
 
-  not @board.changed().has(true) and @is_marked()
+  not @board.has_changes() and @is_marked()
 }
 
 fn Saver.failures(self) -> List<Text> {
