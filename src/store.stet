@@ -11,7 +11,7 @@ const trial_writes_per_size = 3
 // `index` is the last one that's known to be on the disk.
 pub type Store {
   path: Path,
-  lock: io.Lock,
+  lock: io.Lock,  // never read, but held for as long as the saver runs
   file: io.File,
   pub readonly layout: Layout,
   pub readonly index: Index,
