@@ -18,9 +18,9 @@ pub fn read_lines() {
   claim never uses Log  // It would stop every task while standard error is full.
 
   var lines = streams.LineReader.new(system.no_limit)
-  var source = Source.new(), limits = StopLimits.new()
+  var feed = Feed { source: Source.new(), limits: StopLimits.new() }
   {
-    while lines.next(() => next_chunk(edit source, edit limits)) {
+    while lines.next(() => feed.next_chunk()) {
       if not inbox.wait_for_room() { return }
       line = parse(lines.line()) else return
       Inbox.add_line(line, lines.line().size)
@@ -41,15 +41,18 @@ fn parse(text: [u8]) -> Frozen<Line>? {
   cores.compute(() => Frozen.of(dashboard.parse(text)))
 }
 
+// Standard input, with what's left of a stop's limits.
+type Feed { source: Source, limits: StopLimits }
+
 // A stop signal can overtake lines that were sent before it, so it ends the input only after them.
-fn next_chunk(edit source: Source, edit limits: StopLimits) -> List<u8>? {
+fn Feed.next_chunk(edit self) -> List<u8>? {
   if not Inbox.is_stopping() {
     {
-      return tasks.cancel_when(() => source.read(), () => inbox.wait_for_stop())
+      return tasks.cancel_when(() => @source.read(), () => inbox.wait_for_stop())
     } catch io.Error { reason: :canceled, .. } {}
   }
 
-  limits.next_chunk(time => source.read_within(time))
+  @limits.next_chunk(time => @source.read_within(time))
 }
 
 pub port InputKind {
